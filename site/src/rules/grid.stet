@@ -9,6 +9,8 @@ const squares_a_minute = 2
 // Squares are numbered row by row, from the north-west corner.
 pub type Square = Int where 0 <= it < square_count
 
+pub fn all_squares() -> List<Square> { List.filled_by(square_count, square => Square(square)) }
+
 pub fn column(square: Square) -> Int { square % columns }
 
 pub fn row(square: Square) -> Int { square / columns }
@@ -30,6 +32,10 @@ pub fn name(square: Square) -> Text { "{column_letter(column(square))}{row(squar
 // A diagonal step counts as one.
 pub fn steps_between(from: Square, to: Square) -> Int {
   max((column(to) - column(from)).abs(), (row(to) - row(from)).abs())
+}
+
+pub fn distance_squared(from: Square, to: Square) -> Int {
+  (column(to) - column(from)).pow(2) + (row(to) - row(from)).pow(2)
 }
 
 pub fn walk_minutes(from: Square, to: Square) -> Int {
