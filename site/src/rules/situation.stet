@@ -1,0 +1,120 @@
+// All that a hunter knows at one moment, the moves that are open to them, and what each would cost.
+// Nothing here says where the truffles are.
+import ./clue { Fan, truffle_count }
+import ./grid { Square, square_count }
+import ./odds { certain }
+import ./pig
+import ./soil { Depth }
+import ./wind { Wind }
+import ./wood { Wood, morning_minutes }
+
+pub type DigMinutes = Int where 1 <= it <= soil.bottom
+
+// Each move begins with the walk to its square.
+pub type Move = sniff(square: Square) | dig(square: Square, minutes: DigMinutes)
+
+pub type Refusal = basket_full | tree_trunk | already_found | dug_out | too_deep | too_late
+
+pub fn Move.square(self) -> Square {
+  match self {
+    :sniff(square) | :dig(square, _) => square
+  }
+}
+
+pub fn Move.work_minutes(self) -> Int {
+  match self {
+    :sniff(_) => pig.sniff_minutes
+    :dig(_, minutes) => minutes
+  }
+}
+
+pub data Situation {
+  wood: Wood,
+  // For each square, the chance in millionths that a truffle grew there, even one that's been
+  // found.
+  chances: List<Size>,
+  minute: Size = 0,
+  pig_at: Square = wood.gate,
+  holes: List<Depth> = List.filled(square_count, Depth(0)),
+  found: List<Square> = [],
+} where chances.size == square_count and holes.size == square_count and minute <= morning_minutes
+
+pub fn Situation.minutes_left(self) -> Int { morning_minutes - @minute }
+
+// A sniff uses the wind that was blowing when it was chosen, so its fan is the one that was shown.
+pub fn Situation.wind(self) -> Wind { @wood.wind_at(@minute) }
+
+// A truffle that's in the basket has no scent.
+pub fn Situation.fan(self, nose: Square) -> Fan {
+  wind = @wind()
+  List.filled_by(square_count, square => {
+    if @found.has(square) { :nothing } else { wind.carries(square, nose) }
+  })
+}
+
+// The chance that a truffle is still buried in this square.
+pub fn Situation.chance(self, square: Square) -> F64 {
+  if @found.has(square) { 0.0 } else { min(F64(@chances[square]) / F64(certain), 1.0) }
+}
+
+// The squares that may still have a truffle, with the likeliest first.
+pub fn Situation.best_bets(self) -> List<Square> {
+  grid.all_squares().filter(square => @chance(square) > 0.0).sorted_by(square => -@chances[square])
+}
+
+pub fn Situation.depth_after(self, square: Square, minutes: DigMinutes) -> Depth {
+  @wood.soils[square].depth_after(@holes[square], minutes)
+}
+
+pub fn Situation.minutes_to_bottom(self, square: Square) -> Int {
+  @wood.soils[square].minutes_between(@holes[square], soil.bottom)
+}
+
+// The chance that this dig would reach a truffle, if the square has one.
+pub fn Situation.chance_to_reach(self, square: Square, minutes: DigMinutes) -> F64 {
+  soil.chance_to_reach(@holes[square], @depth_after(square, minutes))
+}
+
+pub fn Situation.chance_to_find(self, square: Square, minutes: DigMinutes) -> F64 {
+  @chance(square) * @chance_to_reach(square, minutes)
+}
+
+// A dig that strikes a truffle stops early, and costs less than this.
+pub fn Situation.cost(self, move: Move) -> Int {
+  grid.walk_minutes(@pig_at, move.square()) + move.work_minutes()
+}
+
+// Returns none if the move can be made.
+pub fn Situation.refusal(self, move: Move) -> Refusal? {
+  if @found.size >= truffle_count { return :basket_full }
+  if move is :dig(square, minutes) {
+    if @wood.tree_at(square) is not none { return :tree_trunk }
+    if @found.has(square) { return :already_found }
+    if @holes[square] == soil.bottom { return :dug_out }
+    if minutes > @minutes_to_bottom(square) { return :too_deep }
+  }
+
+  if @cost(move) > @minutes_left() { :too_late } else { none }
+}
+
+pub fn Situation.allows(self, move: Move) -> Bool { @refusal(move) is none }
+
+// The longest dig that the soil and the clock leave room for, or none if there's no digging there.
+pub fn Situation.longest_dig(self, square: Square) -> DigMinutes? {
+  claim every minutes: DigMinutes {
+    @allows(:dig(square, minutes)) == (minutes <= (result else 0))
+  }
+
+  if not @allows(:dig(square, 1)) { return none }
+  min(@minutes_to_bottom(square), @minutes_left() - grid.walk_minutes(@pig_at, square))
+}
+
+pub fn Situation.has_a_move(self) -> Bool {
+  claim result == any move: Move { @allows(move) }
+
+  for square in 0..square_count {
+    if @allows(:sniff(square)) or @allows(:dig(square, 1)) { return true }
+  }
+
+  false
+}
