@@ -4,7 +4,8 @@ import ./clue { Clue, Layout }
 import ./grid { Square, square_count }
 import ./wood { Wood }
 
-// Weights are scaled down to about this total, which keeps twelve digits and can't overflow.
+// After each clue, the weights are scaled to less than about twice this total. That keeps twelve
+// digits, and leaves room to multiply by a likelihood or by `certain`.
 const usual_total = 1 << 40
 
 // A chance is in millionths, and is rounded up, so it's zero only for what's impossible.
@@ -58,7 +59,8 @@ pub fn Odds.draw(self, ticket: Size) -> Layout {
 
 pub fn Odds.learn(edit self, clue: Clue) {
   // Every weight is multiplied by the clue's likelihood, and all are scaled down alike.
-  spec scale = max(1, old @total() / usual_total)
+  spec evidence = (old @guesses).sum(guess => guess.weight * clue.likelihood(guess.layout))
+  spec scale = max(1, evidence / usual_total)
   claim @guesses.size == old @guesses.size
   claim every i, guess in old @guesses {
     @guesses[i].layout == guess.layout
@@ -70,7 +72,8 @@ pub fn Odds.learn(edit self, clue: Clue) {
     @allows(layout) == (old @allows(layout) and clue.likelihood(layout) > 0)
   }
 
-  divisor = max(1, @total() / usual_total)
+  new_total = @guesses.sum(guess => guess.weight * clue.likelihood(guess.layout))
+  divisor = max(1, new_total / usual_total)
   for edit guess in @guesses {
     guess.weight = (guess.weight * clue.likelihood(guess.layout)).ceil_div(divisor)
   }

@@ -9,6 +9,7 @@ pub table Soil | label: Str     | centimeters_a_minute: Int {
 // Depths are in centimeters. No truffle lies below the bottom.
 pub const bottom = 30
 pub type Depth = Int where 0 <= it <= bottom
+pub type TruffleDepth = Int where 1 <= it <= bottom
 
 // Each truffle's depth is settled by drawing one of these lots.
 pub const lot_count = bottom * bottom
@@ -23,7 +24,7 @@ pub fn deeper_than(depth: Depth) -> Int {
   (bottom - depth) * (bottom - depth)
 }
 
-pub fn depth_for(lot: Lot) -> Depth {
+pub fn depth_for(lot: Lot) -> TruffleDepth {
   claim every depth: Depth { (result > depth) == (lot < deeper_than(depth)) }
 
   var depth: Depth = 0

@@ -1,0 +1,111 @@
+import ./grid { at }
+import ./wood { Tree, plain_wood }
+
+// The truffles are at B2, in loam, and at F7 and H7, in clay. Each is 10 cm down.
+pub fn plain_hunt(dice_seed: u32 = 1) -> Hunt {
+  layout = Layout { first: at("B2"), second: at("F7"), third: at("H7") }
+  depths = List.filled(grid.square_count, soil.TruffleDepth(10))
+  Hunt(plain_wood([Tree { species: :oak, square: at("C3") }]), Secret { layout, depths, dice_seed })
+}
+
+test "a shallow hole can miss a truffle, and the next dig carries on from it" {
+  var hunt = plain_hunt()
+  expect hunt.play(:dig(at("F7"), 3)) == :empty(9)
+  expect hunt.now.minute == 4 and hunt.now.chance(at("F7")) > 0.0
+
+  // She strikes it in the first of these five minutes, and stops.
+  expect hunt.play(:dig(at("F7"), 5)) == :truffle(10)
+  expect hunt.now.minute == 5 and hunt.now.found == [at("F7")]
+  expect hunt.play(:dig(at("F7"), 1)) is none
+}
+
+test "the third truffle ends the morning, and only then are they revealed" {
+  var hunt = plain_hunt()
+  _ = hunt.play(:dig(at("F7"), 10))
+  _ = hunt.play(:dig(at("H7"), 10))
+  expect hunt.truffles() is none
+  _ = hunt.play(:dig(at("B2"), 5))
+  expect hunt.now.minute == (1 + 4) + (1 + 4) + (3 + 2)
+  expect hunt.truffles()?.squares() == hunt.now.found.sorted()
+}
+
+test "nothing can be done after going home" {
+  var hunt = plain_hunt()
+  hunt.go_home()
+  expect hunt.is_over() and hunt.play(:sniff(at("F8"))) is none
+}
+
+test "a morning has room for forty sniffs, and the dice are rolled afresh for each" {
+  var hunt = plain_hunt()
+  while hunt.play(:sniff(at("F8"))) is not none {}
+  expect hunt.turns.size == 40 and hunt.is_over()
+  expect hunt.turns[..13].any(turn => turn.outcome != hunt.turns[0].outcome)
+}
+
+test "the dice are fair" {
+  secret = plain_hunt().secret
+  var counts = List.filled(pig.die_sides, 0)
+  for square in grid.all_squares() {
+    for sniffs in 0..200 { counts[secret.roll(square, sniffs)] += 1 }
+  }
+
+  // Each side is expected 880 times, give or take 29.
+  expect counts.all(count => 780 <= count <= 980)
+}
+
+// This is Bayes' rule done the slow way, in floats, from nothing but what the hunter saw.
+fn model_chances(hunt: Hunt) -> List<F64> {
+  richness = grid.all_squares().map(square => F64(hunt.now.wood.richness(square)))
+  var sums = List.filled(grid.square_count, 0.0), total = 0.0
+  for a in 0..grid.square_count {
+    for b in 0..a {
+      for c in 0..b {
+        var weight = richness[a] * richness[b] * richness[c]
+        for turn in hunt.turns { weight *= model_likelihood(turn, [a, b, c]) }
+        for square in [a, b, c] { sums[square] += weight }
+        total += weight
+      }
+    }
+  }
+
+  sums.map(sum => sum / total)
+}
+
+// These are the rates as the page's guide states them, from no scent up to a strong one.
+const model_rates = [[0.85, 0.10, 0.05], [0.15, 0.65, 0.20], [0.05, 0.15, 0.80]]
+
+fn model_likelihood(turn: Turn, truffles: [Square]) -> F64 {
+  square = turn.move.square()
+  match turn.outcome {
+    :reaction(reaction) => {
+      var scent = 0
+      for truffle in truffles {
+        if turn.before.found.has(truffle) { continue }
+        scent = max(scent, Int(turn.before.wind().carries(truffle, square)))
+      }
+
+      model_rates[scent][Int(reaction)]
+    }
+    :empty(depth) if truffles.has(square) =>
+      (F64(30 - depth) / F64(30 - turn.before.holes[square])).powi(2)
+    :empty(_) => 1.0
+    :truffle(_) => if truffles.has(square) { 1.0 } else { 0.0 }
+  }
+}
+
+test "the odds match a slow model after a morning of mixed moves" {
+  set_time_limit(120s)
+  number = each(1, 2, 3)
+  var hunt = Hunt.in_wood(number), rng = random.new(number)
+  for _ in 0..8 {
+    _ = hunt.play(:sniff(rng.below(grid.square_count)))
+    best = hunt.now.best_bets()[0]
+    _ = hunt.play(:dig(best, rng.between(1, 2)))
+    _ = hunt.play(:dig(best, 1))
+    if hunt.turns.size == 6 { _ = hunt.play(:dig(hunt.secret.layout.second, 5)) }
+  }
+
+  for square, chance in model_chances(hunt) {
+    expect (F64(hunt.now.chances[square]) / 1e6 - chance).abs() < 2e-6
+  }
+}

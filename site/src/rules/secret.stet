@@ -1,0 +1,45 @@
+// What nobody knows until the morning is over: where the truffles lie, and how the dice will fall.
+import random { Rng }
+import ./clue { Clue, Fan, Layout }
+import ./grid { Square, square_count }
+import ./odds { Odds }
+import ./pig { Reaction, Roll }
+import ./soil { Depth, TruffleDepth }
+
+// Each square has the depth that a truffle would lie at, whether or not it has one.
+pub data Secret { layout: Layout, depths: List<TruffleDepth>, dice_seed: u32 }
+  where depths.size == square_count
+
+// The truffles are drawn from the very odds that the hunters start with.
+pub fn bury(odds: Odds, edit rng: Rng) -> Secret {
+  claim odds.allows(result.layout)
+
+  Secret {
+    layout: odds.draw(rng.below(odds.total())),
+    depths: List.filled_by(square_count, _ => soil.depth_for(rng.below(soil.lot_count))),
+    dice_seed: u32.wrap(rng.next()),
+  }
+}
+
+// Each square has its own run of rolls, so two hunters who sniff in the same places are equally
+// lucky, and reloading the page changes nothing.
+pub fn Secret.roll(self, square: Square, earlier_sniffs: Size) -> Roll {
+  var rng = random.stream(@dice_seed, earlier_sniffs * square_count + square)
+  rng.below(pig.die_sides)
+}
+
+pub fn Secret.reaction(self, fan: Fan, roll: Roll) -> Reaction {
+  pig.react(@layout.scent_in(fan), roll)
+}
+
+pub fn Secret.is_struck(self, square: Square, depth: Depth) -> Bool {
+  @layout.has(square) and @depths[square] <= depth
+}
+
+// Wherever the truffles lie, the odds weigh a reaction by just the number of rolls that cause it.
+pub proof fn odds_use_the_pigs_own_rates(secret: Secret, fan: Fan, reaction: Reaction) {
+  claim Clue.sniff(fan, reaction).likelihood(secret.layout)
+    == range_list(0, pig.die_sides).count(roll => secret.reaction(fan, roll) == reaction)
+
+  pig.reacts_at_the_stated_rates(secret.layout.scent_in(fan), reaction)
+}
