@@ -1,18 +1,17 @@
 // One hunter's morning. Only this file's methods can spend its minutes or change its odds.
 import random
-import ./clue { Clue, Layout }
+import ./clue { Layout }
 import ./grid { Square }
 import ./odds { Odds }
-import ./pig { Reaction }
 import ./secret { Secret }
-import ./situation { DigMinutes, Move, Situation }
-import ./soil { Depth }
+import ./situation { Move, Outcome, Situation }
+import ./soil
 import ./wood { Wood, morning_minutes }
 
-pub type Outcome = reaction(Reaction) | empty(depth: Depth) | truffle(depth: Depth)
+// A move that's been made.
+pub data Turn { before: Situation, move: Move, outcome: Outcome }
 
-// A move that's been made. Its minutes include the walk.
-pub data Turn { before: Situation, move: Move, outcome: Outcome, minutes: Size }
+pub fn Turn.minutes(self) -> Int { @before.minutes_taken(@move, @outcome) }
 
 pub type Hunt {
   secret: Secret,
@@ -22,8 +21,8 @@ pub type Hunt {
   pub readonly has_gone_home: Bool = false,
 }
   // Every move costs whole minutes, which all come out of the one morning.
-  claim every turn in @turns { turn.minutes >= 1 }
-  claim @now.minute == @turns.sum(turn => turn.minutes) and @now.minute <= morning_minutes
+  claim every turn in @turns { turn.minutes() >= 1 }
+  claim @now.minute == @turns.sum(turn => turn.minutes()) and @now.minute <= morning_minutes
 
   // The map shows what the odds allow, and they always allow the truth.
   claim every square: Square { (@now.chances[square] > 0) == @odds.allows_square(square) }
@@ -81,21 +80,29 @@ pub fn Hunt.play(edit self, move: Move) -> Outcome? {
   }
 
   if @has_gone_home or not @now.allows(move) { return none }
-  (outcome, clue, work_minutes) = match move {
-    :sniff(square) => @sniff(square)
-    :dig(square, minutes) => @dig(square, minutes)
-  }
-
-  square = move.square()
-  minutes = grid.walk_minutes(@now.pig_at, square) + work_minutes
-  @turns.push(Turn { before: @now, move, outcome, minutes })
-  @now.minute += minutes
-  @now.pig_at = square
-  if outcome is :empty(depth) | :truffle(depth) { @now.holes[square] = depth }
-  if outcome is :truffle(_) { @now.found.push(square) }
-  @odds.learn(clue)
-  @now.chances = @odds.chances()
+  outcome = @outcome_of(move)
+  @turns.push(Turn { before: @now, move, outcome })
+  @odds.learn(@now.clue_from(move.square(), outcome))
+  @now.advance(move, outcome, @odds.chances())
   outcome
+}
+
+// This is the only part of a move that looks at the secret.
+fn Hunt.outcome_of(self, move: Move) -> Outcome {
+  match move {
+    :sniff(square) => {
+      earlier_sniffs = @turns.count(turn => turn.move == move)
+      :reaction(@secret.reaction(@now.fan(square), @secret.roll(square, earlier_sniffs)))
+    }
+    :dig(square, minutes) => {
+      depth = @now.depth_after(square, minutes)
+      if @secret.is_struck(square, depth) {
+        :truffle(@secret.depths[square])
+      } else {
+        :empty(depth)
+      }
+    }
+  }
 }
 
 spec fn is_uncertain(outcome: Outcome) -> Bool {
@@ -106,26 +113,31 @@ spec fn is_uncertain(outcome: Outcome) -> Bool {
   }
 }
 
-// This and `dig` give what happens, what it teaches, and how many minutes of work it takes.
-fn Hunt.sniff(self, square: Square) -> (Outcome, Clue, Int) {
-  fan = @now.fan(square)
-  earlier_sniffs = @turns.count(turn => turn.move == :sniff(square))
-  reaction = @secret.reaction(fan, @secret.roll(square, earlier_sniffs))
-  (:reaction(reaction), :sniff(fan, reaction), pig.sniff_minutes)
-}
-
-fn Hunt.dig(self, square: Square, minutes: DigMinutes) -> (Outcome, Clue, Int) {
-  from = @now.holes[square]
-  to = @now.depth_after(square, minutes)
-  if not @secret.is_struck(square, to) {
-    return (:empty(to), :empty_hole(square, from, to), minutes)
-  }
-
-  depth = @secret.depths[square]
-  (:truffle(depth), :truffle(square), @now.wood.soils[square].minutes_between(from, depth))
-}
-
 // The harm that must never happen is a map that shows no hope where a truffle lies.
 pub proof fn no_truffle_is_ever_ruled_out(hunt: Hunt, square: Square) {
   claim if hunt.secret.layout.has(square) { hunt.now.chances[square] > 0 }
+}
+
+// What a hunter knows depends on the truffles only through the outcomes that they've seen. These
+// two say so for the start of the morning, and for each move after it.
+pub proof fn the_start_gives_nothing_away(wood: Wood, one: Secret, other: Secret) {
+  claim if Hunt(wood, one) returns a {
+    if Hunt(wood, other) returns b { look_alike(a, b) }
+  }
+}
+
+pub proof fn a_move_gives_away_only_its_outcome(one: Hunt, other: Hunt, move: Move) {
+  require look_alike(one, other) and one.outcome_of(move) == other.outcome_of(move)
+  claim if after(one, move) returns a {
+    if after(other, move) returns b { look_alike(a, b) }
+  }
+}
+
+spec fn look_alike(a: Hunt, b: Hunt) -> Bool {
+  identical(a.now, b.now) and identical(a.odds, b.odds) and a.has_gone_home == b.has_gone_home
+}
+
+fn after(take hunt: Hunt, move: Move) -> Hunt {
+  _ = hunt.play(move)
+  hunt
 }

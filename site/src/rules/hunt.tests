@@ -1,5 +1,6 @@
 import ./grid { at }
 import ./wood { Tree, plain_wood }
+import ./pig
 
 // The truffles are at B2, in loam, and at F7 and H7, in clay. Each is 10 cm down.
 pub fn plain_hunt(dice_seed: u32 = 1) -> Hunt {
@@ -11,11 +12,11 @@ pub fn plain_hunt(dice_seed: u32 = 1) -> Hunt {
 test "a shallow hole can miss a truffle, and the next dig carries on from it" {
   var hunt = plain_hunt()
   expect hunt.play(:dig(at("F7"), 3)) == :empty(9)
-  expect hunt.now.minute == 4 and hunt.now.chance(at("F7")) > 0.0
+  expect hunt.now.minute == 6 and hunt.now.chance(at("F7")) > 0.0
 
   // She strikes it in the first of these five minutes, and stops.
   expect hunt.play(:dig(at("F7"), 5)) == :truffle(10)
-  expect hunt.now.minute == 5 and hunt.now.found == [at("F7")]
+  expect hunt.now.minute == 9 and hunt.now.found == [at("F7")]
   expect hunt.play(:dig(at("F7"), 1)) is none
 }
 
@@ -25,7 +26,7 @@ test "the third truffle ends the morning, and only then are they revealed" {
   _ = hunt.play(:dig(at("H7"), 10))
   expect hunt.truffles() is none
   _ = hunt.play(:dig(at("B2"), 5))
-  expect hunt.now.minute == (1 + 4) + (1 + 4) + (3 + 2)
+  expect hunt.now.minute == (1 + 2 + 4) + (1 + 2 + 4) + (3 + 2 + 2)
   expect hunt.truffles()?.squares() == hunt.now.found.sorted()
 }
 

@@ -1,17 +1,22 @@
 // All that a hunter knows at one moment, the moves that are open to them, and what each would cost.
 // Nothing here says where the truffles are.
-import ./clue { Fan, truffle_count }
+import ./clue { Clue, Fan, truffle_count }
 import ./grid { Square, square_count }
 import ./odds { certain }
-import ./pig
+import ./pig { Reaction }
 import ./soil { Depth }
 import ./wind { Wind }
 import ./wood { Wood, morning_minutes }
 
 pub type DigMinutes = Int where 1 <= it <= soil.bottom
 
+// Every dig begins by tying up the pig, so two short digs cost more than one long one.
+pub const tether_minutes = 2
+
 // Each move begins with the walk to its square.
 pub type Move = sniff(square: Square) | dig(square: Square, minutes: DigMinutes)
+
+pub type Outcome = reaction(Reaction) | empty(depth: Depth) | truffle(depth: Depth)
 
 pub type Refusal = basket_full | tree_trunk | already_found | dug_out | too_deep | too_late
 
@@ -24,7 +29,7 @@ pub fn Move.square(self) -> Square {
 pub fn Move.work_minutes(self) -> Int {
   match self {
     :sniff(_) => pig.sniff_minutes
-    :dig(_, minutes) => minutes
+    :dig(_, minutes) => tether_minutes + minutes
   }
 }
 
@@ -79,7 +84,7 @@ pub fn Situation.chance_to_find(self, square: Square, minutes: DigMinutes) -> F6
   @chance(square) * @chance_to_reach(square, minutes)
 }
 
-// A dig that strikes a truffle stops early, and costs less than this.
+// This is the most that a move can take.
 pub fn Situation.cost(self, move: Move) -> Int {
   grid.walk_minutes(@pig_at, move.square()) + move.work_minutes()
 }
@@ -106,15 +111,37 @@ pub fn Situation.longest_dig(self, square: Square) -> DigMinutes? {
   }
 
   if not @allows(:dig(square, 1)) { return none }
-  min(@minutes_to_bottom(square), @minutes_left() - grid.walk_minutes(@pig_at, square))
+  spare_minutes = @minutes_left() - @cost(:dig(square, 1))
+  min(@minutes_to_bottom(square), 1 + spare_minutes)
 }
 
+// No move is cheaper than a sniff where she stands.
 pub fn Situation.has_a_move(self) -> Bool {
   claim result == any move: Move { @allows(move) }
 
-  for square in 0..square_count {
-    if @allows(:sniff(square)) or @allows(:dig(square, 1)) { return true }
-  }
+  @allows(:sniff(@pig_at))
+}
 
-  false
+// A dig that strikes a truffle stops there.
+pub fn Situation.minutes_taken(self, move: Move, outcome: Outcome) -> Int {
+  :truffle(depth) = outcome else return @cost(move)
+  square = move.square()
+  @cost(:dig(square, @wood.soils[square].minutes_between(@holes[square], depth)))
+}
+
+pub fn Situation.clue_from(self, square: Square, outcome: Outcome) -> Clue {
+  match outcome {
+    :reaction(reaction) => :sniff(@fan(square), reaction)
+    :empty(depth) => :empty_hole(square, @holes[square], depth)
+    :truffle(_) => :truffle(square)
+  }
+}
+
+pub fn Situation.advance(edit self, move: Move, outcome: Outcome, take chances: List<Size>) {
+  square = move.square()
+  @minute += @minutes_taken(move, outcome)
+  @pig_at = square
+  @chances = chances
+  if outcome is :empty(depth) | :truffle(depth) { @holes[square] = depth }
+  if outcome is :truffle(_) { @found.push(square) }
 }

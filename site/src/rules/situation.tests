@@ -10,7 +10,7 @@ pub fn plain_situation() -> Situation {
 test "a move costs its walk and its work" {
   expect plain_situation().cost(:sniff(at("F8"))) == 3
   expect plain_situation().cost(:sniff(at("F3"))) == 6
-  expect plain_situation().cost(:dig(at("G7"), 8)) == 9
+  expect plain_situation().cost(:dig(at("G7"), 8)) == 11
 }
 
 test "each move that can't be made has its reason" {
@@ -33,11 +33,11 @@ test "the last minutes can be used, and no more" {
   now.minute = 116
   expect now.allows(:sniff(at("F6")))
   expect now.refusal(:sniff(at("F5"))) == :too_late
-  expect now.longest_dig(at("F5")) == 2
+  expect now.longest_dig(at("F6")) == 1
 
-  now.minute = 119
+  now.minute = 117
   expect now.has_a_move()
-  now.holes[at("F8")] = 30
+  now.minute = 118
   expect not now.has_a_move()
 }
 

@@ -1,0 +1,80 @@
+// The calculating rival. She's given a Situation and nothing else, so she can't see the truffles.
+// She makes whichever move is worth the most for each minute that it takes.
+import ./grid { Square, square_count }
+import ./pig { Reaction, Scent }
+import ./situation { DigMinutes, Move, Situation }
+
+// How much she values one bit of information, against one truffle. This and the next were tuned by
+// playing 400 woods.
+const truffles_a_bit = 1.2
+
+// Information is no use without the time to act on it, so its worth fades over these last minutes.
+const closing_minutes = 45.0
+
+// Returns none only if no move can be made.
+pub fn choose(now: Situation) -> Move? {
+  claim (result is none) == not now.has_a_move()
+  claim if result is some(move) { now.allows(move) }
+
+  open_moves(now).max_by(move => worth(now, move).ordered_bits())
+}
+
+fn open_moves(now: Situation) -> List<Move> {
+  sniffs = List.filled_by(square_count, square => Move.sniff(square))
+  var digs = List<Move>()
+  for square in 0..square_count {
+    for minutes in 1..=now.minutes_to_bottom(square) { digs.push(:dig(square, minutes)) }
+  }
+
+  prove sniffs[now.pig_at] == :sniff(now.pig_at)
+  (sniffs + digs).filter(move => now.allows(move))
+}
+
+// This is in truffles a minute, and counts what the move would teach as well as what it would find.
+pub fn worth(now: Situation, move: Move) -> F64 {
+  minutes_after = F64(now.minutes_left() - now.cost(move))
+  bit_worth = truffles_a_bit * min(minutes_after / closing_minutes, 1.0)
+  match move {
+    :sniff(square) => bit_worth * bits_from_sniff(now, square) / F64(now.cost(move))
+    :dig(square, minutes) => {
+      chance = now.chance_to_find(square, minutes)
+      bits = entropy([chance, 1.0 - chance])
+      (chance + bit_worth * bits) / expected_minutes(now, square, minutes)
+    }
+  }
+}
+
+// Each minute of a dig is spent only if the ones before it found nothing.
+fn expected_minutes(now: Situation, square: Square, minutes: DigMinutes) -> F64 {
+  var total = F64(now.cost(:dig(square, 1)))
+  for earlier in 1..minutes { total += 1.0 - now.chance_to_find(square, earlier) }
+  total
+}
+
+// How much a sniff says about the scent, which is its surprise less what's due to the pig's errors.
+// Adding up the squares' chances is an estimate, since a fan may hold two truffles.
+fn bits_from_sniff(now: Situation, nose: Square) -> F64 {
+  var sums = [0.0; 3]
+  for square, scent in now.fan(nose) { sums[Int(scent)] += now.chance(square) }
+  strong = min(sums[Int(Scent.strong)], 1.0)
+  faint = min(sums[Int(Scent.faint)], 1.0 - strong)
+  chances = [1.0 - strong - faint, faint, strong]
+
+  surprise = entropy(Reaction.all.map(reaction => {
+    Scent.all.sum(scent => chances[Int(scent)] * share(scent, reaction))
+  }))
+
+  noise = Scent.all.sum(scent => {
+    chances[Int(scent)] * entropy(Reaction.all.map(reaction => share(scent, reaction)))
+  })
+
+  max(surprise - noise, 0.0)
+}
+
+fn share(scent: Scent, reaction: Reaction) -> F64 {
+  F64(pig.rate(scent, reaction)) / F64(pig.die_sides)
+}
+
+fn entropy(chances: [F64]) -> F64 {
+  chances.sum(chance => if chance > 0.0 { -chance * chance.log2() } else { 0.0 })
+}
