@@ -13,6 +13,8 @@ pub data Turn { before: Situation, move: Move, outcome: Outcome }
 
 pub fn Turn.minutes(self) -> Int { @before.minutes_taken(@move, @outcome) }
 
+pub fn Turn.end_minute(self) -> Int { @before.minute + @minutes() }
+
 pub type Hunt {
   secret: Secret,
   odds: Odds,
@@ -50,6 +52,14 @@ pub fn Hunt.in_wood(number: Int) -> Hunt {
   var rng = random.new(number)
   grown = wood.grow(edit rng)
   Hunt(grown, secret.bury(Odds(grown), edit rng))
+}
+
+// The same wood, truffles and dice, for someone who knows nothing of this hunt.
+pub fn Hunt.afresh(self) -> Hunt {
+  claim identical(result.secret, @secret) and identical(result.now.wood, @now.wood)
+  claim result.turns.is_empty() and result.now.minute == 0
+
+  Hunt(@now.wood, @secret)
 }
 
 pub fn Hunt.is_over(self) -> Bool { @has_gone_home or not @now.has_a_move() }

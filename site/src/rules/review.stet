@@ -1,0 +1,100 @@
+// The reckoning at the end of the morning, when the rival has hunted the same wood.
+import ./clue { Layout }
+import ./grid
+import ./hunt { Hunt, Turn }
+import ./rival
+import ./situation { Move, Situation }
+
+// What one hunter did with their morning.
+pub data Record { turns: List<Turn>, end: Situation }
+
+pub fn Record.of(hunt: Hunt) -> Record { Record { turns: hunt.turns, end: hunt.now } }
+
+// The turns that were complete by this minute, and what was known then.
+pub fn Record.until(self, minute: Int) -> Record {
+  count = @turns.count(turn => turn.end_minute() <= minute)
+  Record { turns: @turns[..count], end: @turns.get(count)?.before else @end }
+}
+
+pub data Score { truffles: Int, last_find: Int }
+
+pub fn Record.score(self) -> Score {
+  last_find = @turns.last_where(turn => turn.outcome is :truffle(_))?.end_minute() else 0
+  Score { truffles: @end.found.size, last_find }
+}
+
+pub fn Record.sniff_count(self) -> Int { @turns.count(turn => turn.move is :sniff(_)) }
+
+pub fn Record.empty_dig_count(self) -> Int { @turns.count(turn => turn.outcome is :empty(_)) }
+
+pub fn Record.walking_minutes(self) -> Int {
+  @turns.sum(turn => grid.walk_minutes(turn.before.pig_at, turn.move.square()))
+}
+
+// How many truffles these digs would find on average. Any more than that is luck.
+pub fn Record.expected_truffles(self) -> F64 {
+  @turns.sum(turn => match turn.move {
+    :dig(square, minutes) => turn.before.chance_to_find(square, minutes)
+    :sniff(_) => 0.0
+  })
+}
+
+pub type Slip = missed_scent | false_alarm
+
+// Says whether the pig was wrong about there being any scent at all.
+pub fn slip_in(turn: Turn, truffles: Layout) -> Slip? {
+  :reaction(reaction) = turn.outcome else return none
+  has_scent = truffles.scent_in(turn.before.fan(turn.move.square())) != :nothing
+  if has_scent and reaction == :bored { return :missed_scent }
+  if not has_scent and reaction != :bored { :false_alarm } else { none }
+}
+
+pub type Verdict = won | drawn | lost
+
+// The fuller basket wins, and of two equal baskets, the one that was filled sooner.
+pub fn verdict(mine: Score, theirs: Score) -> Verdict {
+  claim if mine.truffles > theirs.truffles { result == :won }
+  claim if mine.truffles < theirs.truffles { result == :lost }
+  claim if mine.truffles == theirs.truffles {
+    (result == :won) == (mine.last_find < theirs.last_find)
+  }
+
+  claim (result == :drawn) == (mine == theirs)
+
+  if mine == theirs { return :drawn }
+  if (mine.truffles, theirs.last_find) > (theirs.truffles, mine.last_find) { :won } else { :lost }
+}
+
+// What the rival would have done in the player's boots, and what the player's move was worth to
+// her, as a percentage of that.
+pub data Opinion { turn: Turn, advice: Move, rating: Int }
+
+pub fn judge(turn: Turn) -> Opinion {
+  advice = rival.choose(turn.before) else panic("a move was made where none was open")
+  best = rival.worth(turn.before, advice)
+  share = if best > 0.0 { rival.worth(turn.before, turn.move) / best } else { 1.0 }
+  Opinion { turn, advice, rating: (share * 100.0).round().to_int_clamped(0, 100) }
+}
+
+pub data Review { truffles: Layout, player: Record, rival: Record, opinions: List<Opinion> }
+
+// Returns none while the player's morning is still going.
+pub fn Review.of(player: Hunt) -> Review? {
+  truffles = try player.truffles()
+  var hers = player.afresh()
+  while rival.choose(hers.now) is some(move) { _ = hers.play(move) }
+  opinions = player.turns.map(turn => judge(turn))
+  Review { truffles, player: Record.of(player), rival: Record.of(hers), opinions }
+}
+
+pub fn Review.verdict(self) -> Verdict { verdict(@player.score(), @rival.score()) }
+
+// The average rating of the player's moves, or none if they made none.
+pub fn Review.instinct(self) -> Int? {
+  if @opinions.is_empty() { return none }
+  (@opinions.sum(opinion => opinion.rating) + @opinions.size / 2) / @opinions.size
+}
+
+pub fn Review.slip_count(self, slip: Slip) -> Int {
+  @player.turns.count(turn => slip_in(turn, @truffles) == slip)
+}

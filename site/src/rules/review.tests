@@ -1,0 +1,79 @@
+import ./grid { at }
+import ./hunt { plain_hunt }
+import ./pig { Reaction }
+
+// The moves end at minutes 4, 10, 13 and 25.
+fn short_morning() -> Hunt {
+  var hunt = plain_hunt()
+  for move in [Move.sniff(at("F6")), :dig(at("F7"), 3), :dig(at("F7"), 4), :dig(at("A1"), 5)] {
+    _ = hunt.play(move)
+  }
+
+  hunt
+}
+
+test "a record adds up the morning" {
+  record = Record.of(short_morning())
+  expect record.score() == Score { truffles: 1, last_find: 13 }
+  expect (record.sniff_count(), record.empty_dig_count(), record.walking_minutes()) == (1, 2, 5)
+
+  // The digs go from 0 to 9 cm, from 9 to 21 and from 0 to 30, so they reach these shares.
+  chances = record.turns.map(turn => turn.before.chance(turn.move.square()))
+  expected = 0.51 * chances[1] + 40.0 / 49.0 * chances[2] + chances[3]
+  expect record.expected_truffles().is_near(expected, 1e-9)
+}
+
+test "a replay shows only the moves that were complete" {
+  record = Record.of(short_morning())
+  expect [0, 3, 4, 12, 13, 120].map(minute => record.until(minute).turns.size) == [0, 0, 1, 2, 3, 4]
+  expect record.until(12).end.found.is_empty() and record.until(13).end.found == [at("F7")]
+  expect record.until(120) == record
+}
+
+test "the pig slips when she's wrong about there being a scent" {
+  var hunt = plain_hunt()
+  start = hunt.now
+  hunt.go_home()
+  truffles = hunt.truffles() else panic("the morning is over")
+  for (nose, slips) in [
+    ("F8", [some(Slip.missed_scent), none, none]),
+    ("K2", [none, some(Slip.false_alarm), some(Slip.false_alarm)]),
+  ] {
+    turns =
+      Reaction.all.map(it => Turn { before: start, move: :sniff(at(nose)), outcome: :reaction(it) })
+    expect turns.map(turn => slip_in(turn, truffles)) == slips
+  }
+}
+
+test "there's no review until the morning is over" { expect Review.of(short_morning()) is none }
+
+test "the rival's morning doesn't depend on what the player found out" {
+  var busy = short_morning(), idle = plain_hunt()
+  busy.go_home()
+  idle.go_home()
+  expect Review.of(busy)?.rival == Review.of(idle)?.rival
+  expect Review.of(idle)?.instinct() is none
+}
+
+test "a player who copies the rival draws with her, and gets full marks" {
+  var hunt = Hunt.in_wood(5)
+  while rival.choose(hunt.now) is some(move) { _ = hunt.play(move) }
+  review = Review.of(hunt) else panic("the morning is over")
+  expect review.verdict() == :drawn and review.instinct() == 100
+}
+
+// If the odds were wrong, the rival's digs would find more or fewer truffles than they promised.
+test "over sixty mornings, the odds come true, and the rival finds most of the truffles" {
+  set_time_limit(180s)
+  var found = 0, expected = 0.0
+  for number in 1..=60 {
+    var hunt = Hunt.in_wood(number)
+    while rival.choose(hunt.now) is some(move) { _ = hunt.play(move) }
+    found += hunt.now.found.size
+    expected += Record.of(hunt).expected_truffles()
+  }
+
+  // Chance alone moves the difference by about nine.
+  expect (F64(found) - expected).abs() < 20.0
+  expect found >= 125
+}
