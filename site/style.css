@@ -1,5 +1,31 @@
 @import "stet/look";
 
-@palette { color: #e9b44c; gray: warm }
+@palette { color: #f0c05a; gray: warm }
+
+:root {
+  --font-heading: "Iowan Old Style", "Palatino Linotype", Palatino, Georgia, "Liberation Serif", serif;
+  --radius: 10px;
+}
+
+/* The page is always a dark wood, whatever the device prefers. */
+html, body { background: #16211a }
+
+main.dark {
+  --background: #16211a;
+  --foreground: #f4ecd8;
+  --card: #202e24;
+  --popover: #202e24;
+  --muted: #2a3a2e;
+  --muted-foreground: #aebb9f;
+  --border: #37493a;
+  --gold: #ffd466;
+  --sky: #b4dfff;
+}
+
+main { max-width: 1500px; margin: 0 auto; padding: 0 20px 24px }
+h1, h2, h3 { font-family: var(--font-heading); letter-spacing: 0 }
+
+.masthead { display: flex; align-items: center; gap: 4px 8px; flex-wrap: wrap; padding: 12px 0 8px }
+.masthead h1 { margin-right: auto; font-size: 1.75rem; color: var(--gold) }
 
 .map { display: block; width: 100%; aspect-ratio: 940 / 700 }

@@ -1,6 +1,59 @@
-import test_tabs { css, open_tab }
+import test_tabs { css, wait }
+import ./player { color, dig, open_wood, pick, sniff, text }
 
-test "the page opens on a wood" with test_tabs {
-  tab = open_tab("/")
-  expect tab.is_visible(css("canvas.map"))
+with test_tabs
+
+test "picking a square shows its soil, its odds and what each move would cost" {
+  tab = open_wood()
+  pick(tab, "J3")
+  expect text(tab, ".square-name, .ground, .walk, .chance b") == "J3 | Heavy clay | 3 min walk | 7%"
+  expect text(tab, ".cost") == "6 min | 11 min"
+  expect text(tab, ".sniff .hint") == "Covers 14 squares, into the west wind."
+  tab.type("Minutes of digging", "5")
+  expect text(tab, ".dig .cost") == "10 min"
+  expect text(tab, ".dig .hint").starts_with("Down to 15 cm, with a 75% chance")
+}
+
+test "the arrow keys move the aim, and stop at the edge" {
+  tab = open_wood()
+  for key in ["down", "left", "up", "up", "right", "right"] { tab.press_in(css(".map"), key) }
+  expect text(tab, ".square-name") == "G6"
+}
+
+test "the fan is drawn upwind, and is brighter close by" {
+  tab = open_wood()
+  wait(1s)
+  bare = ["G3", "F3", "I3"].map(square => color(tab, square, y: -30.0).b)
+  pick(tab, "H3")
+  wait(1s)
+  gains = ["G3", "F3", "I3"].map(square => color(tab, square, y: -30.0).b)
+  expect gains[0] - bare[0] > gains[1] - bare[1] + 15
+  expect gains[1] - bare[1] > 15 and (gains[2] - bare[2]).abs() < 5
+}
+
+test "a bored pig lowers the odds in her fan, but doesn't rule it out" {
+  tab = open_wood()
+  sniff(tab, "F8")
+  expect text(tab, ".report h2") == "She’s bored at F8."
+  expect text(tab, ".chance b") == "<1%"
+}
+
+test "a shallow hole can be deepened, and only a finished one rules its square out" {
+  tab = open_wood()
+  dig(tab, "J7", 4)
+  expect text(tab, ".report p") == "The hole is 24 cm deep. A truffle could still lie below."
+  expect text(tab, ".chance b") == "<1%"
+  expect tab.attribute("Minutes of digging", "max") == "1"
+  dig(tab, "J7", 1)
+  expect text(tab, ".chance b") == "0%"
+  expect tab.is_disabled("Dig") and text(tab, ".dig .hint") == "This hole is dug to the bottom."
+}
+
+test "a truffle can be dug up once, and a tree can't be dug at all" {
+  tab = open_wood()
+  dig(tab, "K7", 3)
+  expect text(tab, ".report h2") == "A truffle at K7!"
+  expect tab.is_disabled("Dig") and tab.is_enabled("Sniff")
+  pick(tab, "I7")
+  expect text(tab, ".ground, .dig .hint") == "Oak | You can’t dig through a tree."
 }

@@ -1,24 +1,61 @@
-// A canvas that shows the wood.
+// A canvas that keeps painting a scene.
 import browser
 import ../paint/ground
-import ../paint/pen { Pen, map_height, map_width }
+import ../paint/pen { Pen, Point, map_height, map_width, square_under }
+import ../paint/scene { Scene }
+import ../rules/grid { Square }
 import ../rules/wood { Wood }
 
-// Sizes a canvas to the screen's own pixels, and gives a pen that works in the map's units.
+// A map that's narrower than this, in CSS pixels, gets larger numbers.
+const small_width = 600
+
+// The ground is slow to paint, so it's kept for as long as the wood and the canvas's size stay.
+type Backdrop { canvas: HTMLCanvasElement, wood: Wood, pixels: Int }
+
+fn Backdrop.new(wood: Wood, pixels: Int) -> Backdrop {
+  canvas = document.create_element("canvas")
+  ground.paint(fit(canvas, pixels), wood)
+  Backdrop { canvas, wood, pixels }
+}
+
+fn pixels_across(canvas: HTMLCanvasElement) -> Int {
+  (F64(canvas.client_width) * window.device_pixel_ratio).round().to_int_clamped(100, 2400)
+}
+
+// Sizes a canvas, and gives a pen for it that works in the map's units.
 fn fit(canvas: HTMLCanvasElement, pixels: Int) -> Pen {
   scale = F64(pixels) / map_width
-  canvas.width = pixels
-  canvas.height = (map_height * scale).round().to_int_clamped(1, 8192)
+  if canvas.width != pixels {
+    canvas.width = pixels
+    canvas.height = (map_height * scale).round().to_int_clamped()
+  }
+
   pen = canvas.get_context("2d") else panic("this browser has no 2D canvas")
-  pen.scale(scale, scale)
+  pen.set_transform(scale, 0, 0, scale, 0, 0)
   pen
 }
 
-pub view WoodMap(wood: Wood) {
-  <canvas
-    class="map"
-    role="img"
-    aria-label="The wood"
-    on.mount={ground.paint(fit(element, 1400), wood)}
-  ></canvas>
+pub fn square_at(event: PointerEvent) -> Square? {
+  square_under(Point {
+    x: event.x * map_width / event.width,
+    y: event.y * map_height / event.height,
+  })
+}
+
+pub view WoodMap(shown: Scene, ...canvas) {
+  live latest = shown
+
+  fn animate(canvas: HTMLCanvasElement) {
+    var backdrop = Backdrop(@latest.record.end.wood, pixels_across(canvas))
+    loop {
+      (wood, pixels) = (@latest.record.end.wood, pixels_across(canvas))
+      if backdrop.pixels != pixels or backdrop.wood != wood { backdrop = Backdrop(wood, pixels) }
+      pen = fit(canvas, pixels)
+      pen.draw_image(backdrop.canvas, 0, 0, map_width, map_height)
+      scene.paint(pen, @latest, canvas.client_width < small_width)
+      _ = await Window.next_frame()
+    }
+  }
+
+  <canvas class="map" width="1" on.mount={await animate(element)} ...></canvas>
 }

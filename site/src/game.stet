@@ -1,0 +1,43 @@
+// The morning that's being played, and the move that the player is lining up.
+import ./rules/grid { Square }
+import ./rules/hunt { Hunt }
+import ./rules/review { Record }
+import ./rules/situation { DigMinutes, Move }
+import ./rules/wood
+
+var hunt = Hunt.in_wood(7)
+
+pub live record = Record.of(@hunt)
+pub live now = @record.end
+
+// The square that the next move would be made at.
+pub var aim: Square = wood.gate
+
+// It's none until the player moves the slider for this square.
+var chosen_minutes: Int? = none
+
+// Unless the player says otherwise, a new hole goes three fifths of the way down, and an old one is
+// finished.
+live usual_minutes = if @now.holes[@aim] == 0 {
+  @now.minutes_to_bottom(@aim) * 3 / 5
+} else {
+  @now.minutes_to_bottom(@aim)
+}
+
+pub live dig_minutes: DigMinutes =
+  (@chosen_minutes else @usual_minutes).clamp(1, @now.longest_dig(@aim) else 1)
+
+pub live sniff = Move.sniff(@aim)
+pub live dig = Move.dig(@aim, @dig_minutes)
+
+pub fn aim_at(square: Square) {
+  if square != @aim { @chosen_minutes = none }
+  @aim = square
+}
+
+pub fn choose_minutes(minutes: Int) { @chosen_minutes = minutes }
+
+pub fn make(move: Move) {
+  _ = @hunt.play(move)
+  @chosen_minutes = none
+}

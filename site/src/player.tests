@@ -1,0 +1,54 @@
+// Steps and questions that the page tests share. They play wood 7, in which the wind goes from west
+// to north to south-east. Its truffles are at K7, 5 cm down in loam, at B7, 19 cm down in clay, and
+// at C2, 6 cm down in loam.
+import test_tabs { BrowserTab, TestColor, css, open_blank_tab, wait }
+
+pub fn open_wood(address: Str = "/?wood=7") -> BrowserTab {
+  tab = open_blank_tab()
+  tab.resize(1366, 768)
+  tab.set_frame_rate(4)
+  tab.visit(address)
+  tab
+}
+
+// Gives a point of a map in CSS pixels. It's `x` and `y` map units from the middle of a square.
+fn place(tab: BrowserTab, map: Str, square: Str, x: F64, y: F64) -> (F64, F64) {
+  scale = tab.bounding_box(map).width / 940.0
+  (
+    (70.0 + 80.0 * F64(square[0] - 'A') + x) * scale,
+    (70.0 + 80.0 * F64(square[1] - '1') + y) * scale,
+  )
+}
+
+pub fn pick(tab: BrowserTab, square: Str) {
+  (x, y) = place(tab, css(".map"), square, 0.0, 0.0)
+  tab.point_at(css(".map"), x, y)
+  tab.pointer_down()
+  tab.pointer_up()
+}
+
+pub fn color(
+  tab: BrowserTab,
+  square: Str,
+  x: F64 = 0.0,
+  y: F64 = 0.0,
+  map: Str = ".map",
+) -> TestColor {
+  (left, top) = place(tab, css(map), square, x, y)
+  tab.color_at(css(map), left, top)
+}
+
+pub fn sniff(tab: BrowserTab, square: Str) {
+  pick(tab, square)
+  tab.click("Sniff")
+  wait(2s)
+}
+
+pub fn dig(tab: BrowserTab, square: Str, minutes: Int) {
+  pick(tab, square)
+  tab.type("Minutes of digging", "{minutes}")
+  tab.click("Dig")
+  wait(2s)
+}
+
+pub fn text(tab: BrowserTab, selector: Str) -> Text { tab.texts(css(selector)).join(" | ") }

@@ -1,0 +1,93 @@
+// The panel beside the map, which says what just happened and offers the next move.
+import icons { Icon }
+import ../game
+import ../rules/grid
+import ../rules/situation { Move, tether_minutes }
+import ../words
+
+pub view Report() {
+  live lines = game.record.turns.last().map(turn => words.report(turn))
+    else (
+      "Three truffles lie in this wood.",
+      "Pick a square. Sniff the blue fan upwind of it, or dig there.",
+    )
+
+  <div class="report" role="status">
+    <h2>{@lines.0}</h2>
+    <p>{@lines.1}</p>
+  </div>
+}
+
+pub view Controls() {
+  live now = game.now
+  live ground = @now.wood.tree_at(game.aim)?.label else @now.wood.soils[game.aim].label
+  live walk = grid.walk_minutes(@now.pig_at, game.aim)
+
+  <section class="controls" aria-label="Your next move">
+    <header aria-live="polite">
+      <strong class="square-name">{grid.name(game.aim)}</strong>
+      <div>
+        <span class="ground">{@ground}</span>
+        <small class="walk">
+          if @walk == 0 { "You’re here" } else { "{@walk} min walk" }
+        </small>
+      </div>
+      <div class="chance"><b>{words.percent(@now.chance(game.aim))}</b><small>"chance"</small></div>
+    </header>
+    <SniffChoice/>
+    <DigChoice/>
+  </section>
+}
+
+view SniffChoice() {
+  live squares = game.now.fan(game.aim).count(scent => scent != :nothing)
+
+  <div class="choice sniff">
+    <MoveButton move={game.sniff} label="Sniff"><Icon name={icons.wind}/></MoveButton>
+    <p class="hint">
+      if game.now.refusal(game.sniff) is some(refusal) {
+        {words.refusal_text(refusal)}
+      } else {
+        "Covers {@squares.with_noun("square", "squares")}, into the {game.now.wind().label} wind."
+      }
+    </p>
+  </div>
+}
+
+view DigChoice() {
+  live longest = game.now.longest_dig(game.aim)
+
+  <div class="choice dig">
+    <MoveButton move={game.dig} label="Dig"><Icon name={icons.shovel}/></MoveButton>
+    <label class="minutes">
+      <input
+        type="range"
+        aria-label="Minutes of digging"
+        min="1"
+        max={@longest else 1}
+        disabled={@longest is none}
+        value={Int(game.dig_minutes)}
+        on.input={game.choose_minutes(value)}
+      />
+      <span>"{game.dig_minutes} min"</span>
+    </label>
+    <p class="hint">
+      if game.now.refusal(game.dig) is some(refusal) {
+        {words.refusal_text(refusal)}
+      } else {
+        depth = game.now.depth_after(game.aim, game.dig_minutes)
+        reach = words.percent(game.now.chance_to_reach(game.aim, game.dig_minutes))
+        "Down to {depth} cm, with a {reach} chance of reaching a truffle if one’s here. "
+        "Tying her up adds {tether_minutes} min."
+      }
+    </p>
+  </div>
+}
+
+view MoveButton(move: Move, label: Str, children: view()) {
+  <button aria-label={label} disabled={not game.now.allows(move)} on.click={game.make(move)}>
+    children()
+    {label}
+    if game.now.allows(move) { <span class="cost">"{game.now.cost(move)} min"</span> }
+  </button>
+}

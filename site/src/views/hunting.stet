@@ -1,0 +1,44 @@
+// The screen on which the morning is played.
+import ../game
+import ../paint/scene { Scene }
+import ../rules/grid { Square }
+import ./controls { Controls, Report }
+import ./map { WoodMap }
+
+fn step(event: KeyEvent) {
+  (east, south) = match event.key {
+    "ArrowLeft" => (-1, 0)
+    "ArrowRight" => (1, 0)
+    "ArrowUp" => (0, -1)
+    "ArrowDown" => (0, 1)
+    else => return
+  }
+
+  event.prevent_default()
+  game.aim_at(
+    grid.square_at(grid.column(game.aim) + east, grid.row(game.aim) + south) else game.aim
+  )
+}
+
+pub view Hunting() {
+  var hover: Square? = none
+
+  <div class="hunting">
+    <div class="board">
+      <WoodMap
+        shown={Scene { record: game.record, aim: game.aim, hover: @hover }}
+        role="application"
+        aria-label="The wood. Use the arrow keys to pick a square."
+        tabindex="0"
+        on.keydown={step(event)}
+        on.click={if map.square_at(event) is some(square) { game.aim_at(square) }}
+        on.pointermove={@hover = if event.touch { none } else { map.square_at(event) }}
+        on.pointerleave={@hover = none}
+      />
+    </div>
+    <aside>
+      <Report/>
+      <Controls/>
+    </aside>
+  </div>
+}

@@ -1,0 +1,69 @@
+// How the page puts times, chances and moves into words.
+import ./rules/grid
+import ./rules/hunt { Turn }
+import ./rules/pig { Reaction }
+import ./rules/situation { Move, Refusal }
+import ./rules/soil
+
+const first_hour = 6
+
+pub fn clock_time(minute: Int) -> Text { "{first_hour + minute / 60}:{(minute % 60).zero_pad(2)}" }
+
+// Rounding never makes a doubtful thing look impossible or certain.
+pub fn percent(chance: F64) -> Text {
+  claim (result == "0%") == (chance <= 0.0)
+
+  if chance <= 0.0 { return "0%" }
+  if chance >= 1.0 { return "100%" }
+  if chance < 0.01 { return "<1%" }
+  if chance > 0.99 { return ">99%" }
+  "{(chance * 100.0).round().to_int_clamped(1, 99)}%"
+}
+
+pub fn move_text(move: Move) -> Text {
+  match move {
+    :sniff(square) => "Sniff at {grid.name(square)}"
+    :dig(square, minutes) => "Dig {minutes} min at {grid.name(square)}"
+  }
+}
+
+pub table reaction_text(reaction: Reaction) -> Str {
+  :bored   => "Bored"
+  :curious => "Curious"
+  :excited => "Excited"
+}
+
+pub fn outcome_text(turn: Turn) -> Text {
+  match turn.outcome {
+    :reaction(reaction) => reaction_text(reaction)
+    :empty(depth) => "Empty to {depth} cm"
+    :truffle(_) => "Truffle!"
+  }
+}
+
+// A headline, and what can fairly be concluded from it.
+pub fn report(turn: Turn) -> (Text, Text) {
+  place = grid.name(turn.move.square())
+  match turn.outcome {
+    :reaction(:bored) =>
+      ("She’s bored at {place}.", "There’s probably nothing in that fan, though she can miss one.")
+    :reaction(:curious) =>
+      ("She’s curious at {place}.", "It may be a faint scent, from the far part of the fan.")
+    :reaction(:excited) =>
+      ("She’s excited at {place}!", "A truffle may be very close, unless it’s a false alarm.")
+    :empty(depth) if depth == soil.bottom =>
+      ("Nothing at {place}.", "You dug to the bottom, so that square is ruled out.")
+    :empty(depth) =>
+      ("Nothing yet at {place}.", "The hole is {depth} cm deep. A truffle could still lie below.")
+    :truffle(depth) => ("A truffle at {place}!", "It lay {depth} cm down, and it’s in your basket.")
+  }
+}
+
+pub table refusal_text(refusal: Refusal) -> Str {
+  :basket_full   => "You have all the truffles."
+  :tree_trunk    => "You can’t dig through a tree."
+  :already_found => "You already have this square’s truffle."
+  :dug_out       => "This hole is dug to the bottom."
+  :too_deep      => "No truffle lies that deep."
+  :too_late      => "There isn’t enough of the morning left."
+}
