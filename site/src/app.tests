@@ -11,7 +11,7 @@ test "picking a square shows its soil, its odds and what each move would cost" {
   expect text(tab, ".sniff .hint") == "Covers 14 squares, into the west wind."
   tab.type("Minutes of digging", "5")
   expect text(tab, ".dig .cost") == "10 min"
-  expect text(tab, ".dig .hint").starts_with("Down to 15 cm, with a 75% chance")
+  expect text(tab, ".dig .hint").starts_with("Goes down to 15 cm, and is 75% sure")
 }
 
 test "the arrow keys move the aim, and stop at the edge" {
@@ -56,4 +56,24 @@ test "a truffle can be dug up once, and a tree can't be dug at all" {
   expect tab.is_disabled("Dig") and tab.is_enabled("Sniff")
   pick(tab, "I7")
   expect text(tab, ".ground, .dig .hint") == "Oak | You can’t dig through a tree."
+}
+
+test "a double click makes one move, at the square that was aimed at" {
+  tab = open_wood()
+  pick(tab, "J7")
+  tab.type("Minutes of digging", "1")
+  tab.double_click("Dig")
+  pick(tab, "A1")
+  wait(5s)
+  expect text(tab, ".report h2") == "Nothing yet at J7."
+  expect text(tab, ".report p").starts_with("The hole is 6 cm deep.")
+}
+
+test "the pig is drawn where she went, with or without animation" {
+  tab = open_wood()
+  tab.set_reduced_motion(each(false, true))
+  expect color(tab, "F3", x: 22.0, y: 24.0).r < 150
+  sniff(tab, "F3")
+  wait(2s)
+  expect color(tab, "F3", x: 22.0, y: 24.0).r > 230
 }

@@ -5,10 +5,17 @@ import ./rules/review { Record }
 import ./rules/situation { DigMinutes, Move }
 import ./rules/wood
 
+// How long the page takes to show a minute's walk, and a sniff or a dig.
+const walking_pace = 250ms
+const working_time = 650ms
+
 var hunt = Hunt.in_wood(7)
 
 pub live record = Record.of(@hunt)
 pub live now = @record.end
+
+// The move that the pig is busy with.
+pub var doing: Move? = none
 
 // The square that the next move would be made at.
 pub var aim: Square = wood.gate
@@ -37,7 +44,15 @@ pub fn aim_at(square: Square) {
 
 pub fn choose_minutes(minutes: Int) { @chosen_minutes = minutes }
 
-pub fn make(move: Move) {
+// The outcome is only settled once the pig has walked there and done her work. A second press in
+// the meantime is dropped, so a double click can't spend the minutes twice.
+pub action make(move: Move) {
+  skip if running
+
+  if not @now.allows(move) { return }
+  @doing = move
+  await sleep(walking_pace * grid.walk_minutes(@now.pig_at, move.square()) + working_time)
+  @doing = none
   _ = @hunt.play(move)
-  @chosen_minutes = none
+  if move.square() == @aim { @chosen_minutes = none }
 }

@@ -1,21 +1,35 @@
 // One frame of the map, painted over the ground from the bottom layer up.
+import browser
 import ../rules/grid { Square }
 import ../rules/review { Record }
-import ../rules/situation { Situation }
+import ../rules/situation { Move, Situation }
 import ../rules/soil
+import ./animal { Pose }
 import ./marks
-import ./pen { Pen, at, center }
+import ./motion { Motion }
+import ./pen { Pen, Point, at, center }
+import ./weather
 
-pub data Scene { record: Record, aim: Square? = none, hover: Square? = none }
+const celebration_seconds = 1.05
 
-pub fn paint(pen: Pen, scene: Scene, is_small: Bool) {
+// `doing` is a move that's under way, and whose outcome isn't known yet.
+pub data Scene { record: Record, aim: Square? = none, hover: Square? = none, doing: Move? = none }
+
+pub fn Scene.destination(self) -> Square { @doing?.square() else @record.end.pig_at }
+
+pub fn paint(pen: Pen, scene: Scene, motion: Motion, is_small: Bool) {
   now = scene.record.end
+  weather.paint_dawn(pen, now.minute)
   paint_aim(pen, scene)
-  for square in grid.all_squares() { marks.paint_glow(pen, square, now.chance(square)) }
+  for square, chance in motion.chances { marks.paint_glow(pen, square, chance) }
   paint_holes(pen, now)
+  weather.paint_gusts(pen, now.wind(), motion.seconds)
+  paint_pig(pen, scene, motion)
   for square in grid.all_squares() {
     marks.paint_chance(pen, square, now.chance(square), is_small)
   }
+
+  paint_action(pen, scene, motion)
 }
 
 fn paint_aim(pen: Pen, scene: Scene) {
@@ -26,7 +40,7 @@ fn paint_aim(pen: Pen, scene: Scene) {
     marks.paint_frame(pen, hover, "rgb(255 255 255 / 0.6)", 2.0)
   }
 
-  marks.paint_fan(pen, now.fan(aim), 1.0)
+  if scene.doing is not some(:dig(_, _)) { marks.paint_fan(pen, now.fan(aim), 1.0) }
   marks.paint_frame(pen, aim, "#ffffff", 4.0)
 }
 
@@ -37,6 +51,46 @@ fn paint_holes(pen: Pen, now: Situation) {
     marks.paint_hole(pen, square, depth, depth == soil.bottom and not is_found)
     if is_found {
       at(pen, center(square), () => marks.paint_truffle(pen, "#ffd466"))
+    }
+  }
+}
+
+fn pose(scene: Scene, motion: Motion) -> Pose {
+  if motion.is_walking { return :trotting }
+  if scene.doing is some(:sniff(_)) { return :sniffing }
+  is_thrilled = scene.record.turns.last()?.outcome is some(:reaction(:excited) | :truffle(_))
+  if is_thrilled and motion.seconds_since_turn < celebration_seconds { :hopping } else { :standing }
+}
+
+// She stands back from the middle of her square, so as not to hide what's there.
+fn paint_pig(pen: Pen, scene: Scene, motion: Motion) {
+  forward = if motion.faces_west { -1.0 } else { 1.0 }
+  feet = Point { x: motion.pig.x - 26.0 * forward, y: motion.pig.y + 44.0 }
+  at(pen, feet, () => {
+    pen.scale(forward * 0.95, 0.95)
+    animal.paint(pen, pose(scene, motion), motion.seconds)
+  })
+
+  if motion.is_walking or scene.doing is not none { return }
+  if scene.record.turns.last()?.outcome is some(:reaction(reaction)) {
+    at(
+      pen,
+      Point { x: feet.x - 10.0 * forward, y: feet.y - 36.0 },
+      () => animal.paint_bubble(pen, reaction),
+    )
+  }
+}
+
+fn paint_action(pen: Pen, scene: Scene, motion: Motion) {
+  if motion.is_walking { return }
+  match scene.doing {
+    some(:sniff(nose)) => weather.paint_sniff(pen, scene.record.end.fan(nose), nose, motion.seconds)
+    some(:dig(square, _)) => weather.paint_flying_earth(pen, square, motion.seconds)
+    none => {
+      progress = motion.seconds_since_turn / celebration_seconds
+      if progress < 1.0 and scene.record.turns.last()?.outcome is some(:truffle(_)) {
+        weather.paint_sparks(pen, scene.record.end.pig_at, progress)
+      }
     }
   }
 }

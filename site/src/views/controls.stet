@@ -77,7 +77,7 @@ view DigChoice() {
       } else {
         depth = game.now.depth_after(game.aim, game.dig_minutes)
         reach = words.percent(game.now.chance_to_reach(game.aim, game.dig_minutes))
-        "Down to {depth} cm, with a {reach} chance of reaching a truffle if one’s here. "
+        "Goes down to {depth} cm, and is {reach} sure to reach a truffle, if there is one. "
         "Tying her up adds {tether_minutes} min."
       }
     </p>
@@ -85,7 +85,12 @@ view DigChoice() {
 }
 
 view MoveButton(move: Move, label: Str, children: view()) {
-  <button aria-label={label} disabled={not game.now.allows(move)} on.click={game.make(move)}>
+  <button
+    aria-label={label}
+    disabled={not game.now.allows(move)}
+    class.waiting={game.doing is not none}
+    on.click={game.make(move)}
+  >
     children()
     {label}
     if game.now.allows(move) { <span class="cost">"{game.now.cost(move)} min"</span> }

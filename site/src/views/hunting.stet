@@ -26,7 +26,7 @@ pub view Hunting() {
   <div class="hunting">
     <div class="board">
       <WoodMap
-        shown={Scene { record: game.record, aim: game.aim, hover: @hover }}
+        shown={Scene { record: game.record, aim: game.aim, hover: @hover, doing: game.doing }}
         role="application"
         aria-label="The wood. Use the arrow keys to pick a square."
         tabindex="0"

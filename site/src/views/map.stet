@@ -1,6 +1,7 @@
 // A canvas that keeps painting a scene.
 import browser
 import ../paint/ground
+import ../paint/motion { Motion }
 import ../paint/pen { Pen, Point, map_height, map_width, square_under }
 import ../paint/scene { Scene }
 import ../rules/grid { Square }
@@ -47,13 +48,27 @@ pub view WoodMap(shown: Scene, ...canvas) {
 
   fn animate(canvas: HTMLCanvasElement) {
     var backdrop = Backdrop(@latest.record.end.wood, pixels_across(canvas))
+    var motion = Motion(@latest.record, @latest.destination())
+    var last_frame: F64? = none
     loop {
       (wood, pixels) = (@latest.record.end.wood, pixels_across(canvas))
       if backdrop.pixels != pixels or backdrop.wood != wood { backdrop = Backdrop(wood, pixels) }
       pen = fit(canvas, pixels)
       pen.draw_image(backdrop.canvas, 0, 0, map_width, map_height)
-      scene.paint(pen, @latest, canvas.client_width < small_width)
-      _ = await Window.next_frame()
+      scene.paint(pen, @latest, motion, canvas.client_width < small_width)
+
+      frame = await Window.next_frame()
+      if Window.matches_media("(prefers-reduced-motion: reduce)") {
+        motion = Motion(@latest.record, @latest.destination())
+      } else {
+        motion.advance(
+          @latest.record,
+          @latest.destination(),
+          (frame - (last_frame else frame)) / 1000.0,
+        )
+      }
+
+      last_frame = frame
     }
   }
 
