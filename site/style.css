@@ -22,7 +22,13 @@ main.dark {
   --sky: #b4dfff;
 }
 
-main { max-width: 1500px; margin: 0 auto; padding: 0 20px 24px }
+/* The page is as wide as lets the whole map fit the window's height, with the panel beside it. */
+main {
+  max-width: calc(max(620px, (100dvh - 130px) * 940 / 700) + 396px);
+  margin: 0 auto;
+  padding: 0 20px 16px;
+}
+
 h1, h2, h3 { font-family: var(--font-heading); letter-spacing: 0 }
 
 .masthead { display: flex; align-items: center; gap: 4px 8px; flex-wrap: wrap; padding: 12px 0 8px }

@@ -77,3 +77,53 @@ test "the pig is drawn where she went, with or without animation" {
   wait(2s)
   expect color(tab, "F3", x: 22.0, y: 24.0).r > 230
 }
+
+test "the clock, the basket and the notebook keep count" {
+  tab = open_wood()
+  expect text(tab, ".clock b, .clock small") == "6:00 | 120 min left"
+  sniff(tab, "K7")
+  dig(tab, "J7", 2)
+
+  // The truffle turns up in the first of these four minutes.
+  dig(tab, "K7", 4)
+  expect text(tab, ".clock b, .clock small") == "6:15 | 105 min left"
+  expect tab.attribute(css(".basket"), "aria-label") == "1 of 3 truffles"
+  expect text(tab, ".notebook time") == "6:11 | 6:06 | 6:00"
+  expect text(tab, ".notebook span") == "Dig 4 min at K7 | Dig 2 min at J7 | Sniff at K7"
+  expect text(tab, ".notebook b") == "Truffle! | Empty to 12 cm | Excited"
+}
+
+test "the wind shifts when the forecast says, and the fan turns with it" {
+  tab = open_wood()
+  expect text(tab, ".forecast li") == "6:00 west wind | 6:40 north wind | 7:20 south-east wind"
+  dig(tab, "A1", 15)
+  dig(tab, "B1", 15)
+  expect text(tab, ".clock b, .forecast [aria-current]") == "6:39 | 6:00 west wind"
+  expect text(tab, ".sniff .hint") == "Covers 3 squares, into the west wind."
+  sniff(tab, "B1")
+  expect text(tab, ".clock b, .forecast [aria-current]") == "6:42 | 6:40 north wind"
+  expect text(tab, ".sniff .hint") == "Covers 1 square, into the north wind."
+}
+
+test "the best bets are the likeliest squares, which glow, and a click aims at one" {
+  tab = open_wood()
+  sniff(tab, "K7")
+  expect text(tab, ".bets button") == "J7 24% | J8 24% | J6 19%"
+  tab.click(css(".bets button", text: "J6 19%"))
+  expect text(tab, ".square-name, .chance b") == "J6 | 19%"
+  expect color(tab, "J8", y: -15.0).r > color(tab, "H8", y: -15.0).r + 20
+}
+
+test "hiding the odds leaves no trace of them, and marks what the pig did instead" {
+  tab = open_wood()
+  sniff(tab, "K7")
+  expect color(tab, "D5", y: -13.0).r > 100 and tab.count(css(".chance, .bets")) == 2
+  tab.click("Show the odds")
+  wait(1s)
+  expect color(tab, "D5", y: -13.0).r < 100 and tab.count(css(".chance, .bets")) == 0
+
+  // J7 was close to her excited sniff, H7 was far from it, and K6 wasn't in the fan.
+  expect ["J7", "H7", "K6"].map(square => color(tab, square, x: -24.0, y: -24.0).r > 240)
+    == [true, true, false]
+  expect ["J7", "H7"].map(square => color(tab, square, x: -19.0, y: -19.0).r > 240) == [true, false]
+}

@@ -14,6 +14,8 @@ var hunt = Hunt.in_wood(7)
 pub live record = Record.of(@hunt)
 pub live now = @record.end
 
+pub var shows_odds = true
+
 // The move that the pig is busy with.
 pub var doing: Move? = none
 
@@ -41,6 +43,8 @@ pub fn aim_at(square: Square) {
   if square != @aim { @chosen_minutes = none }
   @aim = square
 }
+
+pub fn show_odds(is_shown: Bool) { @shows_odds = is_shown }
 
 pub fn choose_minutes(minutes: Int) { @chosen_minutes = minutes }
 

@@ -3,9 +3,11 @@ import browser
 import math { tau }
 import ../rules/clue { Fan }
 import ../rules/grid { Square }
+import ../rules/pig { Reaction, Scent }
 import ../rules/soil { Depth }
 import ../words
-import ./pen { Pen, at, cell, center, disc, line, oval, write }
+import ./animal
+import ./pen { Pen, at, cell, center, disc, line, oval, polygon, write }
 
 // Smaller chances get a speck of light and no number.
 const least_chance_to_write = 0.015
@@ -89,21 +91,65 @@ pub fn paint_hole(pen: Pen, square: Square, depth: Depth, is_ruled_out: Bool) {
   })
 }
 
-// Paints a truffle at the origin, on a rosette of this color.
-pub fn paint_truffle(pen: Pen, rosette: Str) {
-  for petal in 0..12 {
-    angle = F64(petal) * tau / 12.0
-    disc(pen, rosette, 21.0 * angle.cos(), 21.0 * angle.sin(), 6.5)
-  }
+// A truffle that's been found is laid on a checked cloth.
+pub fn paint_cloth(pen: Pen, square: Square) {
+  at(pen, center(square), () => {
+    pen.rotate(0.2)
+    pen.fill_style = "#fbf3e0"
+    pen.fill_rect(-28, -28, 56, 56)
+    pen.fill_style = "rgb(214 60 50 / 0.45)"
+    for edge in [-28, -12, 4, 20] {
+      pen.fill_rect(edge, -28, 8, 56)
+      pen.fill_rect(-28, edge, 56, 8)
+    }
+  })
+}
 
-  disc(pen, rosette, 0.0, 0.0, 22.0)
-  for (x, y, radius) in [(-5.0, 2.0, 13.0), (6.0, 3.0, 12.0), (1.0, -5.0, 12.5)] {
-    disc(pen, "#281a14", x, y, radius)
-  }
+pub fn paint_truffle(pen: Pen, square: Square) {
+  at(pen, center(square), () => {
+    lumps = [(-7.0, 3.0, 12.0), (7.0, 4.0, 12.0), (2.0, -6.0, 12.5), (-8.0, -5.0, 8.5)]
+    for (x, y, radius) in lumps { disc(pen, "#170e0a", x, y, radius + 1.5) }
+    for (x, y, radius) in lumps { disc(pen, "#33221a", x, y - 1.0, radius - 1.0) }
 
-  // The warts follow a sunflower's spiral, which spreads them evenly.
-  for wart in 0..22 {
-    (angle, distance) = (F64(wart) * 2.4, 3.0 * F64(wart).sqrt())
-    disc(pen, "#584032", distance * angle.cos(), distance * angle.sin(), 1.7)
+    // The warts follow a sunflower's spiral, which spreads them evenly.
+    for wart in 0..18 {
+      (angle, distance) = (F64(wart) * 2.4, 3.5 * F64(wart).sqrt())
+      (x, y) = (distance * angle.cos(), distance * angle.sin() * 0.85)
+      polygon(pen, if x > y { "#7a5c48" } else { "#513a2d" }, [
+        (x - 2.4, y + 1.6),
+        (x, y - 2.4),
+        (x + 2.4, y + 1.6),
+      ])
+    }
+  })
+}
+
+// With the odds hidden, each square keeps a dot for every sniff that covered it. They're the bare
+// facts, which leaves the weighing to the player.
+pub fn paint_dots(pen: Pen, square: Square, sniffs: [(Reaction, Scent)]) {
+  // A square that's been sniffed many times packs its dots closer, so that they all fit.
+  across = max(4, F64(sniffs.size).sqrt().ceil().to_int_clamped())
+  pitch = 64.0 / F64(across)
+  at(pen, center(square), () => {
+    for place, (reaction, scent) in sniffs {
+      x = pitch * (F64(place % across) + 0.5) - 32.0
+      y = pitch * (F64(place / across) + 0.5) - 32.0
+      radius = pitch * (if scent == :strong { 0.44 } else { 0.25 })
+      paint_dot(pen, reaction, x, y, radius)
+    }
+  })
+}
+
+// The reactions differ in shape too, for those who can't tell their colors apart.
+fn paint_dot(pen: Pen, reaction: Reaction, x: F64, y: F64, radius: F64) {
+  color = animal.reaction_color(reaction)
+  match reaction {
+    :bored => line(pen, color, radius * 0.6, [(x - radius * 0.7, y), (x + radius * 0.7, y)])
+    :curious => disc(pen, color, x, y, radius)
+    :excited => polygon(pen, color, [
+      (x - radius * 1.2, y + radius),
+      (x, y - radius * 1.2),
+      (x + radius * 1.2, y + radius),
+    ])
   }
 }

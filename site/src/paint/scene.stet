@@ -7,13 +7,19 @@ import ../rules/soil
 import ./animal { Pose }
 import ./marks
 import ./motion { Motion }
-import ./pen { Pen, Point, at, center }
+import ./pen { Pen, Point, at }
 import ./weather
 
 const celebration_seconds = 1.05
 
 // `doing` is a move that's under way, and whose outcome isn't known yet.
-pub data Scene { record: Record, aim: Square? = none, hover: Square? = none, doing: Move? = none }
+pub data Scene {
+  record: Record,
+  aim: Square? = none,
+  hover: Square? = none,
+  doing: Move? = none,
+  shows_odds: Bool = true,
+}
 
 pub fn Scene.destination(self) -> Square { @doing?.square() else @record.end.pig_at }
 
@@ -21,12 +27,19 @@ pub fn paint(pen: Pen, scene: Scene, motion: Motion, is_small: Bool) {
   now = scene.record.end
   weather.paint_dawn(pen, now.minute)
   paint_aim(pen, scene)
-  for square, chance in motion.chances { marks.paint_glow(pen, square, chance) }
+  if scene.shows_odds {
+    for square, chance in motion.chances { marks.paint_glow(pen, square, chance) }
+  }
+
   paint_holes(pen, now)
   weather.paint_gusts(pen, now.wind(), motion.seconds)
   paint_pig(pen, scene, motion)
   for square in grid.all_squares() {
-    marks.paint_chance(pen, square, now.chance(square), is_small)
+    if scene.shows_odds {
+      marks.paint_chance(pen, square, now.chance(square), is_small)
+    } else if now.is_open(square) {
+      marks.paint_dots(pen, square, scene.record.sniffs_over(square))
+    }
   }
 
   paint_action(pen, scene, motion)
@@ -50,7 +63,8 @@ fn paint_holes(pen: Pen, now: Situation) {
     is_found = now.found.has(square)
     marks.paint_hole(pen, square, depth, depth == soil.bottom and not is_found)
     if is_found {
-      at(pen, center(square), () => marks.paint_truffle(pen, "#ffd466"))
+      marks.paint_cloth(pen, square)
+      marks.paint_truffle(pen, square)
     }
   }
 }

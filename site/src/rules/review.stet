@@ -1,7 +1,8 @@
 // The reckoning at the end of the morning, when the rival has hunted the same wood.
 import ./clue { Layout }
-import ./grid
+import ./grid { Square }
 import ./hunt { Hunt, Turn }
+import ./pig { Reaction, Scent }
 import ./rival
 import ./situation { Move, Situation }
 
@@ -14,6 +15,15 @@ pub fn Record.of(hunt: Hunt) -> Record { Record { turns: hunt.turns, end: hunt.n
 pub fn Record.until(self, minute: Int) -> Record {
   count = @turns.count(turn => turn.end_minute() <= minute)
   Record { turns: @turns[..count], end: @turns.get(count)?.before else @end }
+}
+
+// Each sniff whose fan covered this square, with how a truffle there would have smelled.
+pub fn Record.sniffs_over(self, square: Square) -> List<(Reaction, Scent)> {
+  @turns.filter_map(turn => {
+    :reaction(reaction) = turn.outcome else return none
+    scent = turn.before.wind().carries(square, turn.move.square())
+    if scent == :nothing { none } else { (reaction, scent) }
+  })
 }
 
 pub data Score { truffles: Int, last_find: Int }

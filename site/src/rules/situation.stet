@@ -67,6 +67,11 @@ pub fn Situation.best_bets(self) -> List<Square> {
   grid.all_squares().filter(square => @chance(square) > 0.0).sorted_by(square => -@chances[square])
 }
 
+// Whether there's any ground left to search in this square, which anyone can see without the odds.
+pub fn Situation.is_open(self, square: Square) -> Bool {
+  @wood.tree_at(square) is none and not @found.has(square) and @holes[square] < soil.bottom
+}
+
 pub fn Situation.depth_after(self, square: Square, minutes: DigMinutes) -> Depth {
   @wood.soils[square].depth_after(@holes[square], minutes)
 }

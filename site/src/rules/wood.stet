@@ -31,9 +31,9 @@ pub fn Wood.tree_at(self, square: Square) -> Species? {
   @trees.first_where(tree => tree.square == square)?.species
 }
 
-pub fn Wood.wind_at(self, minute: Size) -> Wind {
-  @winds[min(minute / spell_minutes, spell_count - 1)]
-}
+pub fn spell_at(minute: Size) -> Int { min(minute / spell_minutes, spell_count - 1) }
+
+pub fn Wood.wind_at(self, minute: Size) -> Wind { @winds[spell_at(minute)] }
 
 // How strongly a square attracts truffles, compared with open ground. None grow in a trunk.
 pub fn Wood.richness(self, square: Square) -> Size {

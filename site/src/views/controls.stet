@@ -32,7 +32,11 @@ pub view Controls() {
           if @walk == 0 { "You’re here" } else { "{@walk} min walk" }
         </small>
       </div>
-      <div class="chance"><b>{words.percent(@now.chance(game.aim))}</b><small>"chance"</small></div>
+      if game.shows_odds {
+        <div class="chance">
+          <b>{words.percent(@now.chance(game.aim))}</b><small>"chance"</small>
+        </div>
+      }
     </header>
     <SniffChoice/>
     <DigChoice/>

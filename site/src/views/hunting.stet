@@ -4,6 +4,8 @@ import ../paint/scene { Scene }
 import ../rules/grid { Square }
 import ./controls { Controls, Report }
 import ./map { WoodMap }
+import ./morning { MorningBar }
+import ./notebook { Notebook, OddsSwitch }
 
 fn step(event: KeyEvent) {
   (east, south) = match event.key {
@@ -22,11 +24,19 @@ fn step(event: KeyEvent) {
 
 pub view Hunting() {
   var hover: Square? = none
+  live shown = Scene {
+    record: game.record,
+    aim: game.aim,
+    hover: @hover,
+    doing: game.doing,
+    shows_odds: game.shows_odds,
+  }
 
   <div class="hunting">
     <div class="board">
+      <MorningBar now={game.now}/>
       <WoodMap
-        shown={Scene { record: game.record, aim: game.aim, hover: @hover, doing: game.doing }}
+        shown={@shown}
         role="application"
         aria-label="The wood. Use the arrow keys to pick a square."
         tabindex="0"
@@ -39,6 +49,8 @@ pub view Hunting() {
     <aside>
       <Report/>
       <Controls/>
+      <OddsSwitch/>
+      <Notebook/>
     </aside>
   </div>
 }
