@@ -1,7 +1,7 @@
 // The morning that's being played, and the move that the player is lining up.
 import ./rules/grid { Square }
 import ./rules/hunt { Hunt }
-import ./rules/review { Record }
+import ./rules/review { Record, Review }
 import ./rules/situation { DigMinutes, Move }
 import ./rules/wood
 
@@ -13,6 +13,11 @@ var hunt = Hunt.in_wood(7)
 
 pub live record = Record.of(@hunt)
 pub live now = @record.end
+
+pub live is_over = @hunt.is_over()
+
+// It's none until the player asks how the rival did.
+pub var debrief: Review? = none
 
 pub var shows_odds = true
 
@@ -59,4 +64,12 @@ pub action make(move: Move) {
   @doing = none
   _ = @hunt.play(move)
   if move.square() == @aim { @chosen_minutes = none }
+}
+
+// Ends the morning, if it isn't over already, and sends the rival round the same wood.
+pub fn go_home() {
+  make.stop()
+  @doing = none
+  @hunt.go_home()
+  @debrief = Review.of(@hunt)
 }

@@ -52,3 +52,8 @@ pub fn dig(tab: BrowserTab, square: Str, minutes: Int) {
 }
 
 pub fn text(tab: BrowserTab, selector: Str) -> Text { tab.texts(css(selector)).join(" | ") }
+
+pub fn go_home(tab: BrowserTab) {
+  tab.click("Head home")
+  tab.click("Go home")
+}

@@ -2,6 +2,7 @@
 import ./rules/grid
 import ./rules/hunt { Turn }
 import ./rules/pig { Reaction }
+import ./rules/review { Score }
 import ./rules/situation { Move, Refusal }
 import ./rules/soil
 
@@ -66,4 +67,21 @@ pub table refusal_text(refusal: Refusal) -> Str {
   :dug_out       => "This hole is dug to the bottom."
   :too_deep      => "No truffle lies that deep."
   :too_late      => "There isn’t enough of the morning left."
+}
+
+pub fn verdict(mine: Score, theirs: Score) -> (Text, Text) {
+  headline = match review.verdict(mine, theirs) {
+    :won => "You beat the Reverend!"
+    :drawn => "It’s a dead heat."
+    :lost => "The Reverend takes the morning."
+  }
+
+  basket = mine.truffles.with_noun("truffle", "truffles")
+  if mine.truffles != theirs.truffles {
+    return (headline, "You found {basket}, and he found {theirs.truffles}.")
+  }
+
+  if mine.truffles == 0 { return (headline, "Neither of you found a truffle.") }
+  (my_time, his_time) = (clock_time(mine.last_find), clock_time(theirs.last_find))
+  (headline, "You each found {basket}. You had yours by {my_time}, and he had his by {his_time}.")
 }

@@ -7,7 +7,7 @@ import ../rules/pig { Reaction, Scent }
 import ../rules/soil { Depth }
 import ../words
 import ./animal
-import ./pen { Pen, at, cell, center, disc, line, oval, polygon, write }
+import ./pen { Pen, Point, at, cell, center, disc, line, oval, polygon, write }
 
 // Smaller chances get a speck of light and no number.
 const least_chance_to_write = 0.015
@@ -105,8 +105,9 @@ pub fn paint_cloth(pen: Pen, square: Square) {
   })
 }
 
-pub fn paint_truffle(pen: Pen, square: Square) {
-  at(pen, center(square), () => {
+pub fn paint_truffle(pen: Pen, spot: Point, size: F64 = 1.0) {
+  at(pen, spot, () => {
+    pen.scale(size, size)
     lumps = [(-7.0, 3.0, 12.0), (7.0, 4.0, 12.0), (2.0, -6.0, 12.5), (-8.0, -5.0, 8.5)]
     for (x, y, radius) in lumps { disc(pen, "#170e0a", x, y, radius + 1.5) }
     for (x, y, radius) in lumps { disc(pen, "#33221a", x, y - 1.0, radius - 1.0) }
@@ -152,4 +153,22 @@ fn paint_dot(pen: Pen, reaction: Reaction, x: F64, y: F64, radius: F64) {
       (x + radius * 1.2, y + radius),
     ])
   }
+}
+
+// Rings a truffle that was left in the ground, and keeps clear of the number in its square.
+pub fn paint_buried(pen: Pen, square: Square) {
+  spot = center(square)
+  pen.stroke_style = "#ffffff"
+  pen.line_width = 4
+  pen.begin_path()
+  pen.arc(spot.x, spot.y, 35, 0, tau)
+  pen.stroke()
+  disc(pen, "#ffffff", spot.x + 25.0, spot.y - 25.0, 19.0)
+  paint_truffle(pen, Point { x: spot.x + 25.0, y: spot.y - 25.0 }, size: 0.75)
+}
+
+pub fn paint_path(pen: Pen, squares: [Square]) {
+  pen.set_line_dash([0.1, 10.0])
+  line(pen, "#f7b3b0", 4.5, squares.map(square => (center(square).x, center(square).y + 24.0)))
+  pen.set_line_dash(List<F64>())
 }

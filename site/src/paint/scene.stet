@@ -1,5 +1,6 @@
 // One frame of the map, painted over the ground from the bottom layer up.
 import browser
+import ../rules/clue { Layout }
 import ../rules/grid { Square }
 import ../rules/review { Record }
 import ../rules/situation { Move, Situation }
@@ -7,7 +8,7 @@ import ../rules/soil
 import ./animal { Pose }
 import ./marks
 import ./motion { Motion }
-import ./pen { Pen, Point, at }
+import ./pen { Pen, Point, at, center }
 import ./weather
 
 const celebration_seconds = 1.05
@@ -19,6 +20,7 @@ pub data Scene {
   hover: Square? = none,
   doing: Move? = none,
   shows_odds: Bool = true,
+  revealed: Layout? = none,
 }
 
 pub fn Scene.destination(self) -> Square { @doing?.square() else @record.end.pig_at }
@@ -32,6 +34,7 @@ pub fn paint(pen: Pen, scene: Scene, motion: Motion, is_small: Bool) {
   }
 
   paint_holes(pen, now)
+  if scene.revealed is some(truffles) { paint_hindsight(pen, scene.record, truffles) }
   weather.paint_gusts(pen, now.wind(), motion.seconds)
   paint_pig(pen, scene, motion)
   for square in grid.all_squares() {
@@ -64,8 +67,16 @@ fn paint_holes(pen: Pen, now: Situation) {
     marks.paint_hole(pen, square, depth, depth == soil.bottom and not is_found)
     if is_found {
       marks.paint_cloth(pen, square)
-      marks.paint_truffle(pen, square)
+      marks.paint_truffle(pen, center(square))
     }
+  }
+}
+
+// A replay also shows where the pig went, and the truffles that she hasn't found.
+fn paint_hindsight(pen: Pen, record: Record, truffles: Layout) {
+  marks.paint_path(pen, record.turns.map(turn => turn.before.pig_at) + [record.end.pig_at])
+  for square in truffles.squares() {
+    if not record.end.found.has(square) { marks.paint_buried(pen, square) }
   }
 }
 

@@ -76,7 +76,7 @@ pub fn verdict(mine: Score, theirs: Score) -> Verdict {
 }
 
 // What the rival would have done in the player's boots, and what the player's move was worth to
-// her, as a percentage of that.
+// him, as a percentage of that.
 pub data Opinion { turn: Turn, advice: Move, rating: Int }
 
 pub fn judge(turn: Turn) -> Opinion {
@@ -91,10 +91,10 @@ pub data Review { truffles: Layout, player: Record, rival: Record, opinions: Lis
 // Returns none while the player's morning is still going.
 pub fn Review.of(player: Hunt) -> Review? {
   truffles = try player.truffles()
-  var hers = player.afresh()
-  while rival.choose(hers.now) is some(move) { _ = hers.play(move) }
+  var his = player.afresh()
+  while rival.choose(his.now) is some(move) { _ = his.play(move) }
   opinions = player.turns.map(turn => judge(turn))
-  Review { truffles, player: Record.of(player), rival: Record.of(hers), opinions }
+  Review { truffles, player: Record.of(player), rival: Record.of(his), opinions }
 }
 
 pub fn Review.verdict(self) -> Verdict { verdict(@player.score(), @rival.score()) }

@@ -55,7 +55,7 @@ test "the rival's morning doesn't depend on what the player found out" {
   expect Review.of(idle)?.instinct() is none
 }
 
-test "a player who copies the rival draws with her, and gets full marks" {
+test "a player who copies the rival draws with him, and gets full marks" {
   var hunt = Hunt.in_wood(5)
   while rival.choose(hunt.now) is some(move) { _ = hunt.play(move) }
   review = Review.of(hunt) else panic("the morning is over")

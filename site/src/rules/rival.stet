@@ -1,10 +1,11 @@
-// The calculating rival. She's given a Situation and nothing else, so she can't see the truffles.
-// She makes whichever move is worth the most for each minute that it takes.
+// The calculating rival, whom the page calls the Reverend. He's given a Situation and nothing else,
+// so he can't see the truffles. He makes whichever move is worth the most for each minute that it
+// takes.
 import ./grid { Square, square_count }
 import ./pig { Reaction, Scent }
 import ./situation { DigMinutes, Move, Situation }
 
-// How much she values one bit of information, against one truffle. This and the next were tuned by
+// How much he values one bit of information, against one truffle. This and the next were tuned by
 // playing 400 woods.
 const truffles_a_bit = 1.2
 

@@ -1,15 +1,15 @@
 import ./grid { at }
 import ./situation { plain_situation }
 
-test "with nothing to go on, she sniffs" { expect choose(plain_situation()) is some(:sniff(_)) }
+test "with nothing to go on, he sniffs" { expect choose(plain_situation()) is some(:sniff(_)) }
 
-test "she digs where she's sure" {
+test "he digs where he's sure" {
   var now = plain_situation()
   now.chances[at("F6")] = 950_000
   expect choose(now)?.square() == at("F6") and choose(now) is some(:dig(_, _))
 }
 
-test "she spends her last minutes digging, since it's too late to follow a scent" {
+test "he spends his last minutes digging, since it's too late to follow a scent" {
   var now = plain_situation()
   now.chances[at("E6")] = 50_000
   now.minute = 115
@@ -18,7 +18,7 @@ test "she spends her last minutes digging, since it's too late to follow a scent
   expect choose(now) is none
 }
 
-test "of two equal bets, she takes the softer soil" {
+test "of two equal bets, he takes the softer soil" {
   var now = plain_situation()
   now.chances[at("F7")] = 900_000
   now.chances[at("G6")] = 900_000

@@ -24,6 +24,10 @@ button.waiting { opacity: 0.6; cursor: progress }
 .hint { margin: 0; font-size: 0.82rem; line-height: 1.35; color: var(--muted-foreground) }
 .dig .hint { min-height: 2.7em }
 
+.ending { --tone: var(--gold); display: grid; gap: 10px; padding: 18px; border-radius: 14px; background: var(--card) }
+.ending h2, .ending p { margin: 0 }
+.ending button { justify-content: center }
+
 @media (max-width: 820px) {
   .controls { grid-template-columns: 1fr 1fr; padding: 10px }
   header { grid-column: 1 / -1 }

@@ -1,6 +1,7 @@
 // The panel beside the map, which says what just happened and offers the next move.
 import icons { Icon }
 import ../game
+import ../rules/clue { truffle_count }
 import ../rules/grid
 import ../rules/situation { Move, tether_minutes }
 import ../words
@@ -40,6 +41,22 @@ pub view Controls() {
     </header>
     <SniffChoice/>
     <DigChoice/>
+  </section>
+}
+
+pub view Ending() {
+  <section class="ending">
+    <h2>
+      if game.now.found.size == truffle_count {
+        "That’s all three!"
+      } else {
+        "The morning is over."
+      }
+    </h2>
+    <p>
+      "Your rival, the Reverend, hunts the same wood by calculation alone. He can’t see the truffles either."
+    </p>
+    <button autofocus on.click={game.go_home()}>"See how he did"</button>
   </section>
 }
 

@@ -2,7 +2,7 @@
 import ../game
 import ../paint/scene { Scene }
 import ../rules/grid { Square }
-import ./controls { Controls, Report }
+import ./controls { Controls, Ending, Report }
 import ./map { WoodMap }
 import ./morning { MorningBar }
 import ./notebook { Notebook, OddsSwitch }
@@ -26,7 +26,7 @@ pub view Hunting() {
   var hover: Square? = none
   live shown = Scene {
     record: game.record,
-    aim: game.aim,
+    aim: if game.is_over { none } else { game.aim },
     hover: @hover,
     doing: game.doing,
     shows_odds: game.shows_odds,
@@ -48,7 +48,7 @@ pub view Hunting() {
     </div>
     <aside>
       <Report/>
-      <Controls/>
+      if game.is_over { <Ending/> } else { <Controls/> }
       <OddsSwitch/>
       <Notebook/>
     </aside>

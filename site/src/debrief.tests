@@ -1,0 +1,71 @@
+// Page tests of the morning's end. In wood 7, the rival's finds are at 6:46, 7:21 and 7:42.
+import test_tabs { BrowserTab, css, wait }
+import ./player { color, dig, go_home, open_wood, pick, sniff, text }
+
+with test_tabs
+
+fn baskets(tab: BrowserTab) -> List<Text> {
+  [".mine", ".theirs"].map(side => tab.attribute(css("{side} .basket"), "aria-label") else "")
+}
+
+test "finding all three ends the morning, and the sooner basket wins" {
+  tab = open_wood()
+  dig(tab, "K7", 1)
+  dig(tab, "B7", 7)
+  dig(tab, "C2", 1)
+  expect text(tab, ".ending h2") == "That’s all three!"
+  tab.click("See how he did")
+  expect text(tab, ".verdict h2") == "You beat the Reverend!"
+  expect text(tab, ".verdict p")
+    == "You each found 3 truffles. You had yours by 6:26, and he had his by 7:42."
+}
+
+test "the last minutes limit what can be done, and then the morning ends" {
+  tab = open_wood()
+  for square in ["A1", "B1", "D1", "E1", "F1", "G1"] { dig(tab, square, 15) }
+  dig(tab, "G2", 1)
+  expect text(tab, ".clock small") == "5 min left"
+  pick(tab, "A8")
+  expect tab.is_disabled("Sniff") and tab.is_disabled("Dig")
+  expect text(tab, ".sniff .hint") == "There isn’t enough of the morning left."
+  pick(tab, "G3")
+  expect text(tab, ".cost") == "4 min | 5 min"
+  dig(tab, "G3", 2)
+  expect text(tab, ".clock b, .ending h2") == "8:00 | The morning is over."
+}
+
+test "heading home asks first, and calls off a move that's under way" {
+  tab = open_wood()
+  tab.click("Head home")
+  tab.click("Keep hunting")
+  pick(tab, "K7")
+  tab.click("Dig")
+  go_home(tab)
+  wait(3s)
+  expect text(tab, ".verdict p") == "You found 0 truffles, and he found 3."
+}
+
+test "the replay shows both mornings at any minute, and can be played and paused" {
+  tab = open_wood()
+  dig(tab, "K7", 1)
+  go_home(tab)
+  expect baskets(tab) == ["1 of 3 truffles", "3 of 3 truffles"]
+  tab.type("Time of the morning", "45")
+  expect baskets(tab) == ["1 of 3 truffles", "0 of 3 truffles"]
+  expect text(tab, ".latest") == "Dig 1 min at K7: Truffle! | Dig 2 min at J8: Empty to 24 cm"
+  tab.click("Replay")
+  wait(1100ms)
+  tab.click("Pause")
+  wait(2s)
+  expect text(tab, ".transport time") == "6:50"
+  expect baskets(tab) == ["1 of 3 truffles", "1 of 3 truffles"]
+}
+
+test "a truffle that was missed is only shown afterward" {
+  tab = open_wood()
+  expect color(tab, "C2", x: -35.0).b < 150
+  go_home(tab)
+  wait(1s)
+  expect color(tab, "C2", x: -35.0, map: ".mine .map").b > 220
+  expect color(tab, "C3", x: -35.0, map: ".mine .map").b < 150
+}
