@@ -10,7 +10,9 @@
 /* The page is always a dark wood, whatever the device prefers. */
 html, body { background: #16211a }
 
-main.dark {
+:root:has(.dark), .dark {
+  --secondary: #2f4134;
+  --accent: #2f4134;
   --background: #16211a;
   --foreground: #f4ecd8;
   --card: #202e24;

@@ -16,7 +16,7 @@ test "picking a square shows its soil, its odds and what each move would cost" {
 
 test "the arrow keys move the aim, and stop at the edge" {
   tab = open_wood()
-  for key in ["down", "left", "up", "up", "right", "right"] { tab.press_in(css(".map"), key) }
+  for key in ["down", "left", "up", "up", "right", "right"] { tab.press_in(css(".picker"), key) }
   expect text(tab, ".square-name") == "G6"
 }
 

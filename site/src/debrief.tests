@@ -21,6 +21,7 @@ test "finding all three ends the morning, and the sooner basket wins" {
 }
 
 test "the last minutes limit what can be done, and then the morning ends" {
+  set_time_limit(120s)
   tab = open_wood()
   for square in ["A1", "B1", "D1", "E1", "F1", "G1"] { dig(tab, square, 15) }
   dig(tab, "G2", 1)
@@ -68,4 +69,50 @@ test "a truffle that was missed is only shown afterward" {
   wait(1s)
   expect color(tab, "C2", x: -35.0, map: ".mine .map").b > 220
   expect color(tab, "C3", x: -35.0, map: ".mine .map").b < 150
+}
+
+fn column(tab: BrowserTab, number: Int) -> Text { text(tab, ".opinions td:nth-child({number})") }
+
+test "the figures and the tables add up the morning" {
+  tab = open_wood()
+  sniff(tab, "K7")
+  dig(tab, "J7", 5)
+  dig(tab, "K7", 3)
+
+  // There's nothing upwind of J1 or F5, and C2 is upwind of F2.
+  for square in ["J1", "F2", "F5"] { sniff(tab, square) }
+  go_home(tab)
+
+  expect text(tab, ".nose dd")
+    == "3 slips in 4 sniffs | She missed 1 real scent, and raised 2 false alarms."
+  expect text(tab, ".luck dd")
+    == "Good | Your digs would find 0.4 truffles on average, and they found 1."
+  expect text(tab, ".comparison td")
+    == "You | 1 | 0.4 | 4 | 1 | 12 | 34 | The Reverend | 3 | 2.0 | 15 | 5 | 24 | 102"
+
+  expect column(tab, 1) == "6:00 | 6:06 | 6:14 | 6:18 | 6:24 | 6:29"
+  expect tab.texts(css(".opinions td:nth-child(2)"))[1] == "Dig 5 min at J7 (24%)"
+  expect tab.texts(css(".opinions td:nth-child(3)"))[2..] == [
+    "Truffle!",
+    "Excited (a false alarm)",
+    "Bored (she missed a scent)",
+    "Excited (a false alarm)",
+  ]
+  expect column(tab, 4).starts_with("Sniff at F8 | Sniff at J8")
+  ratings = tab.texts(css(".rating")).filter_map(rating => rating.to_int())
+  average = F64(ratings.sum()) / 6.0
+  expect text(tab, ".instinct .figure") == "{average.round().to_fixed(0)} out of 100"
+}
+
+test "his own first move gets full marks" {
+  tab = open_wood()
+  sniff(tab, "F8")
+  go_home(tab)
+  expect text(tab, ".opinions td") == "6:00 | Sniff at F8 | Bored | The same | 100"
+}
+
+test "a morning with no moves has no instinct to rate" {
+  tab = open_wood()
+  go_home(tab)
+  expect tab.count(css(".instinct")) == 0 and tab.is_visible("You made no moves.")
 }

@@ -6,7 +6,7 @@ import test_tabs { BrowserTab, TestColor, css, open_blank_tab, wait }
 pub fn open_wood(address: Str = "/?wood=7") -> BrowserTab {
   tab = open_blank_tab()
   tab.resize(1366, 768)
-  tab.set_frame_rate(4)
+  tab.set_frame_rate(2)
   tab.visit(address)
   tab
 }

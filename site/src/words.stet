@@ -3,7 +3,7 @@ import ./rules/grid
 import ./rules/hunt { Turn }
 import ./rules/pig { Reaction }
 import ./rules/review { Score }
-import ./rules/situation { Move, Refusal }
+import ./rules/situation { Move, Refusal, Situation }
 import ./rules/soil
 
 const first_hour = 6
@@ -84,4 +84,20 @@ pub fn verdict(mine: Score, theirs: Score) -> (Text, Text) {
   if mine.truffles == 0 { return (headline, "Neither of you found a truffle.") }
   (my_time, his_time) = (clock_time(mine.last_find), clock_time(theirs.last_find))
   (headline, "You each found {basket}. You had yours by {my_time}, and he had his by {his_time}.")
+}
+
+// A dig is given with its chance of finding a truffle, as that stood beforehand.
+pub fn move_with_odds(before: Situation, move: Move) -> Text {
+  match move {
+    :sniff(_) => move_text(move)
+    :dig(square, minutes) => "{move_text(move)} ({percent(before.chance_to_find(square, minutes))})"
+  }
+}
+
+// Describes how many more truffles were found than the odds promised.
+pub fn luck(surplus: F64) -> Str {
+  if surplus > 1.25 { return "Charmed" }
+  if surplus > 0.5 { return "Good" }
+  if surplus < -1.25 { return "Rotten" }
+  if surplus < -0.5 { "Poor" } else { "About fair" }
 }

@@ -15,3 +15,5 @@ test "a verdict says what settled it" {
       "You each found 1 truffle. You had yours by 7:10, and he had his by 6:09.",
     )
 }
+
+expect [-2.0, -0.6, 0.0, 0.6, 2.0].map(luck) == ["Rotten", "Poor", "About fair", "Good", "Charmed"]

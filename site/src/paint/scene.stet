@@ -33,8 +33,8 @@ pub fn paint(pen: Pen, scene: Scene, motion: Motion, is_small: Bool) {
     for square, chance in motion.chances { marks.paint_glow(pen, square, chance) }
   }
 
-  paint_holes(pen, now)
   if scene.revealed is some(truffles) { paint_hindsight(pen, scene.record, truffles) }
+  paint_holes(pen, now)
   weather.paint_gusts(pen, now.wind(), motion.seconds)
   paint_pig(pen, scene, motion)
   for square in grid.all_squares() {

@@ -5,6 +5,7 @@ import ../rules/grid
 import ../rules/review { Record, Review }
 import ../rules/wood { morning_minutes }
 import ../words
+import ./analysis { Comparison, Figures, Opinions }
 import ./map { WoodMap }
 import ./morning { Basket }
 
@@ -22,6 +23,9 @@ pub view Debrief(review: Review) {
       </hgroup>
     </header>
     <Replay review={review}/>
+    <Figures review={review}/>
+    <Comparison review={review}/>
+    <Opinions review={review}/>
   </div>
 }
 
@@ -86,8 +90,7 @@ view Hunter(name: Str, review: Review, record: Record) {
     </figcaption>
     <WoodMap
       shown={Scene { record, revealed: review.truffles }}
-      role="img"
-      aria-label="{name}, in a wood with truffles at {review.truffles.squares().map(grid.name).join(", ")}"
+      label="{name}, in a wood with truffles at {review.truffles.squares().map(grid.name).join(", ")}"
     />
   </figure>
 }

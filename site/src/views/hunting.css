@@ -1,6 +1,6 @@
 .hunting { display: grid; grid-template-columns: minmax(0, 1fr) 340px; gap: 16px }
 
-.board :global(.map) { cursor: pointer; touch-action: manipulation }
+.picker { border-radius: 14px; outline-offset: -2px; cursor: pointer; touch-action: manipulation }
 
 aside { display: flex; flex-direction: column; gap: 12px; min-width: 0 }
 

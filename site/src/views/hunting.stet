@@ -35,16 +35,22 @@ pub view Hunting() {
   <div class="hunting">
     <div class="board">
       <MorningBar now={game.now}/>
-      <WoodMap
-        shown={@shown}
+      <div
+        class="picker"
         role="application"
-        aria-label="The wood. Use the arrow keys to pick a square."
+        aria-label="Pick a square with the arrow keys"
         tabindex="0"
         on.keydown={step(event)}
-        on.click={if map.square_at(event) is some(square) { game.aim_at(square) }}
-        on.pointermove={@hover = if event.touch { none } else { map.square_at(event) }}
-        on.pointerleave={@hover = none}
-      />
+      >
+        <div
+          role="presentation"
+          on.click={if map.square_at(event) is some(square) { game.aim_at(square) }}
+          on.pointermove={@hover = if event.touch { none } else { map.square_at(event) }}
+          on.pointerleave={@hover = none}
+        >
+          <WoodMap shown={@shown} label="The wood"/>
+        </div>
+      </div>
     </div>
     <aside>
       <Report/>

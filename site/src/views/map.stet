@@ -43,7 +43,7 @@ pub fn square_at(event: PointerEvent) -> Square? {
   })
 }
 
-pub view WoodMap(shown: Scene, ...canvas) {
+pub view WoodMap(shown: Scene, label: Str) {
   live latest = shown
 
   fn animate(canvas: HTMLCanvasElement) {
@@ -72,5 +72,11 @@ pub view WoodMap(shown: Scene, ...canvas) {
     }
   }
 
-  <canvas class="map" width="1" on.mount={await animate(element)} ...></canvas>
+  <canvas
+    class="map"
+    width="1"
+    on.mount={await animate(element)}
+    role="img"
+    aria-label={label}
+  ></canvas>
 }
