@@ -33,7 +33,4 @@ main {
 
 h1, h2, h3 { font-family: var(--font-heading); letter-spacing: 0 }
 
-.masthead { display: flex; align-items: center; gap: 4px 8px; flex-wrap: wrap; padding: 12px 0 8px }
-.masthead h1 { margin-right: auto; font-size: 1.75rem; color: var(--gold) }
-
 .map { display: block; width: 100%; aspect-ratio: 940 / 700 }

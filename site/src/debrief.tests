@@ -16,7 +16,7 @@ test "finding all three ends the morning, and the sooner basket wins" {
   expect text(tab, ".ending h2") == "That’s all three!"
   tab.click("See how he did")
   expect text(tab, ".verdict h2") == "You beat the Reverend!"
-  expect text(tab, ".verdict p")
+  expect text(tab, ".reason")
     == "You each found 3 truffles. You had yours by 6:26, and he had his by 7:42."
 }
 
@@ -43,7 +43,7 @@ test "heading home asks first, and calls off a move that's under way" {
   tab.click("Dig")
   go_home(tab)
   wait(3s)
-  expect text(tab, ".verdict p") == "You found 0 truffles, and he found 3."
+  expect text(tab, ".reason") == "You found 0 truffles, and he found 3."
 }
 
 test "the replay shows both mornings at any minute, and can be played and paused" {

@@ -1,75 +1,103 @@
-// The morning that's being played, and the move that the player is lining up.
-import ./rules/grid { Square }
-import ./rules/hunt { Hunt }
+// The morning that's being played, which is saved after every move.
+import router
+import storage
+import ./rules/diary { Diary, Visit, WoodNumber, wood_count }
+import ./rules/grid
 import ./rules/review { Record, Review }
-import ./rules/situation { DigMinutes, Move }
-import ./rules/wood
+import ./rules/situation { Move }
+import ./settings
 
 // How long the page takes to show a minute's walk, and a sniff or a dig.
 const walking_pace = 250ms
 const working_time = 650ms
 
-var hunt = Hunt.in_wood(7)
+live saved = storage.slot("diary", Diary {}, on.outside_change: follow_other_tab())
+pub live past = @saved.value
 
-pub live record = Record.of(@hunt)
-pub live now = @record.end
-
-pub live is_over = @hunt.is_over()
-
-// It's none until the player asks how the rival did.
-pub var debrief: Review? = none
-
-pub var shows_odds = true
+var visit = @past.visit_to(wood_in_address() else @past.unfinished_wood() else unvisited_wood())
+var hunt = @visit.replay()
 
 // The move that the pig is busy with.
 pub var doing: Move? = none
 
-// The square that the next move would be made at.
-pub var aim: Square = wood.gate
+// It's none until the player has gone home.
+pub var debrief: Review? = if @hunt.has_gone_home { Review.of(@hunt) } else { none }
 
-// It's none until the player moves the slider for this square.
-var chosen_minutes: Int? = none
+pub live wood_number = @visit.wood
+pub live saw_odds = @visit.saw_odds
+pub live record = Record.of(@hunt)
+pub live now = @record.end
+pub live is_over = @hunt.is_over()
+pub live is_under_way = not @record.turns.is_empty() and not @is_over
 
-// Unless the player says otherwise, a new hole goes three fifths of the way down, and an old one is
-// finished.
-live usual_minutes = if @now.holes[@aim] == 0 {
-  @now.minutes_to_bottom(@aim) * 3 / 5
-} else {
-  @now.minutes_to_bottom(@aim)
+fn wood_in_address() -> WoodNumber? { WoodNumber.of(try router.query("wood")?.to_int()) }
+
+fn unvisited_wood() -> WoodNumber {
+  loop {
+    number = 1 + Random.below(wood_count)
+    if @past.visits.all(visit => visit.wood != number) { return number }
+  }
 }
 
-pub live dig_minutes: DigMinutes =
-  (@chosen_minutes else @usual_minutes).clamp(1, @now.longest_dig(@aim) else 1)
+// The address names the wood, so that a friend can be sent to the same one.
+task show_wood_in_address {
+  restart on @wood_number
 
-pub live sniff = Move.sniff(@aim)
-pub live dig = Move.dig(@aim, @dig_minutes)
-
-pub fn aim_at(square: Square) {
-  if square != @aim { @chosen_minutes = none }
-  @aim = square
+  router.replace("?wood={@wood_number}")
 }
 
-pub fn show_odds(is_shown: Bool) { @shows_odds = is_shown }
+// A morning counts as played by instinct unless the odds were on show at some point after its first
+// move.
+task note_a_look_at_the_odds {
+  run while settings.shows_odds and @is_under_way and not @saw_odds
 
-pub fn choose_minutes(minutes: Int) { @chosen_minutes = minutes }
+  @visit.saw_odds = true
+  save()
+}
 
 // The outcome is only settled once the pig has walked there and done her work. A second press in
 // the meantime is dropped, so a double click can't spend the minutes twice.
 pub action make(move: Move) {
   skip if running
 
-  if not @now.allows(move) { return }
+  if @is_over or not @now.allows(move) { return }
   @doing = move
   await sleep(walking_pace * grid.walk_minutes(@now.pig_at, move.square()) + working_time)
   @doing = none
-  _ = @hunt.play(move)
-  if move.square() == @aim { @chosen_minutes = none }
+  if @hunt.play(move) is none { return }
+  @visit.moves.push(move)
+  save()
+}
+
+fn call_off_move() {
+  make.stop()
+  @doing = none
 }
 
 // Ends the morning, if it isn't over already, and sends the rival round the same wood.
 pub fn go_home() {
-  make.stop()
-  @doing = none
+  call_off_move()
   @hunt.go_home()
   @debrief = Review.of(@hunt)
+  @visit.verdict = @debrief?.verdict()
+  save()
+}
+
+pub fn go_to_new_wood() { open(Visit { wood: unvisited_wood() }) }
+
+fn follow_other_tab() {
+  theirs = @past.visit_to(@visit.wood)
+  if theirs != @visit { open(theirs) }
+}
+
+fn open(take visit: Visit) {
+  call_off_move()
+  @hunt = visit.replay()
+  @debrief = if @hunt.has_gone_home { Review.of(@hunt) } else { none }
+  @visit = visit
+}
+
+fn save() {
+  latest = @visit
+  @saved.change(it => it.write(latest))
 }

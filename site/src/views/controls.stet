@@ -1,6 +1,8 @@
 // The panel beside the map, which says what just happened and offers the next move.
 import icons { Icon }
+import ../aim
 import ../game
+import ../settings
 import ../rules/clue { truffle_count }
 import ../rules/grid
 import ../rules/situation { Move, tether_minutes }
@@ -21,21 +23,21 @@ pub view Report() {
 
 pub view Controls() {
   live now = game.now
-  live ground = @now.wood.tree_at(game.aim)?.label else @now.wood.soils[game.aim].label
-  live walk = grid.walk_minutes(@now.pig_at, game.aim)
+  live ground = @now.wood.tree_at(aim.square)?.label else @now.wood.soils[aim.square].label
+  live walk = grid.walk_minutes(@now.pig_at, aim.square)
 
   <section class="controls" aria-label="Your next move">
     <header aria-live="polite">
-      <strong class="square-name">{grid.name(game.aim)}</strong>
+      <strong class="square-name">{grid.name(aim.square)}</strong>
       <div>
         <span class="ground">{@ground}</span>
         <small class="walk">
           if @walk == 0 { "You’re here" } else { "{@walk} min walk" }
         </small>
       </div>
-      if game.shows_odds {
+      if settings.shows_odds {
         <div class="chance">
-          <b>{words.percent(@now.chance(game.aim))}</b><small>"chance"</small>
+          <b>{words.percent(@now.chance(aim.square))}</b><small>"chance"</small>
         </div>
       }
     </header>
@@ -61,12 +63,12 @@ pub view Ending() {
 }
 
 view SniffChoice() {
-  live squares = game.now.fan(game.aim).count(scent => scent != :nothing)
+  live squares = game.now.fan(aim.square).count(scent => scent != :nothing)
 
   <div class="choice sniff">
-    <MoveButton move={game.sniff} label="Sniff"><Icon name={icons.wind}/></MoveButton>
+    <MoveButton move={aim.sniff} label="Sniff"><Icon name={icons.wind}/></MoveButton>
     <p class="hint">
-      if game.now.refusal(game.sniff) is some(refusal) {
+      if game.now.refusal(aim.sniff) is some(refusal) {
         {words.refusal_text(refusal)}
       } else {
         "Covers {@squares.with_noun("square", "squares")}, into the {game.now.wind().label} wind."
@@ -76,10 +78,10 @@ view SniffChoice() {
 }
 
 view DigChoice() {
-  live longest = game.now.longest_dig(game.aim)
+  live longest = game.now.longest_dig(aim.square)
 
   <div class="choice dig">
-    <MoveButton move={game.dig} label="Dig"><Icon name={icons.shovel}/></MoveButton>
+    <MoveButton move={aim.dig} label="Dig"><Icon name={icons.shovel}/></MoveButton>
     <label class="minutes">
       <input
         type="range"
@@ -87,17 +89,17 @@ view DigChoice() {
         min="1"
         max={@longest else 1}
         disabled={@longest is none}
-        value={Int(game.dig_minutes)}
-        on.input={game.choose_minutes(value)}
+        value={Int(aim.minutes)}
+        on.input={aim.choose_minutes(value)}
       />
-      <span>"{game.dig_minutes} min"</span>
+      <span>"{aim.minutes} min"</span>
     </label>
     <p class="hint">
-      if game.now.refusal(game.dig) is some(refusal) {
+      if game.now.refusal(aim.dig) is some(refusal) {
         {words.refusal_text(refusal)}
       } else {
-        depth = game.now.depth_after(game.aim, game.dig_minutes)
-        reach = words.percent(game.now.chance_to_reach(game.aim, game.dig_minutes))
+        depth = game.now.depth_after(aim.square, aim.minutes)
+        reach = words.percent(game.now.chance_to_reach(aim.square, aim.minutes))
         "Goes down to {depth} cm, and is {reach} sure to reach a truffle, if there is one. "
         "Tying her up adds {tether_minutes} min."
       }

@@ -1,5 +1,8 @@
 // The screen that follows the morning, which sets the player's hunt beside the rival's.
+import browser
 import icons { Icon }
+import widgets/toasts
+import ../game
 import ../paint/scene { Scene }
 import ../rules/grid
 import ../rules/review { Record, Review }
@@ -12,6 +15,19 @@ import ./morning { Basket }
 // How long the replay takes over each minute of the morning.
 const replay_pace = 200ms
 
+action share() {
+  skip if running
+
+  if await Clipboard.write(window.location.href) {
+    toasts.show(
+      "Copied. Whoever opens it gets the same wood and the same truffles.",
+      kind: :success,
+    )
+  } else {
+    toasts.show("This browser wouldn’t copy it. The link is in the address bar.", kind: :error)
+  }
+}
+
 pub view Debrief(review: Review) {
   live lines = words.verdict(review.player.score(), review.rival.score())
 
@@ -19,8 +35,18 @@ pub view Debrief(review: Review) {
     <header class="verdict">
       <hgroup>
         <h2 tabindex="-1" autofocus>{@lines.0}</h2>
-        <p>{@lines.1}</p>
+        <p class="reason">{@lines.1}</p>
+        <p class="tally">
+          if not game.saw_odds and not review.opinions.is_empty() {
+            <span class="badge primary">"Played with the odds hidden"</span>
+          }
+          "So far you’ve won {game.past.count(:won)}, drawn {game.past.count(:drawn)} and lost {game.past.count(:lost)}."
+        </p>
       </hgroup>
+      <div class="row">
+        <button on.click={share()}><Icon name={icons.link}/>"Copy this wood’s link"</button>
+        <button class="primary" on.click={game.go_to_new_wood()}>"Hunt another wood"</button>
+      </div>
     </header>
     <Replay review={review}/>
     <Figures review={review}/>

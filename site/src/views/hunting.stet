@@ -1,5 +1,7 @@
 // The screen on which the morning is played.
+import ../aim
 import ../game
+import ../settings
 import ../paint/scene { Scene }
 import ../rules/grid { Square }
 import ./controls { Controls, Ending, Report }
@@ -17,8 +19,8 @@ fn step(event: KeyEvent) {
   }
 
   event.prevent_default()
-  game.aim_at(
-    grid.square_at(grid.column(game.aim) + east, grid.row(game.aim) + south) else game.aim
+  aim.point_at(
+    grid.square_at(grid.column(aim.square) + east, grid.row(aim.square) + south) else aim.square
   )
 }
 
@@ -26,10 +28,10 @@ pub view Hunting() {
   var hover: Square? = none
   live shown = Scene {
     record: game.record,
-    aim: if game.is_over { none } else { game.aim },
+    aim: if game.is_over { none } else { aim.square },
     hover: @hover,
     doing: game.doing,
-    shows_odds: game.shows_odds,
+    shows_odds: settings.shows_odds,
   }
 
   <div class="hunting">
@@ -44,7 +46,7 @@ pub view Hunting() {
       >
         <div
           role="presentation"
-          on.click={if map.square_at(event) is some(square) { game.aim_at(square) }}
+          on.click={if map.square_at(event) is some(square) { aim.point_at(square) }}
           on.pointermove={@hover = if event.touch { none } else { map.square_at(event) }}
           on.pointerleave={@hover = none}
         >

@@ -1,5 +1,7 @@
 // The odds' switch, with the best bets, and the list of what has happened so far.
+import ../aim
 import ../game
+import ../settings
 import ../paint/animal
 import ../rules/grid
 import ../rules/hunt { Turn }
@@ -20,16 +22,16 @@ pub view OddsSwitch() {
       <input
         type="checkbox"
         role="switch"
-        checked={game.shows_odds}
-        on.change={game.show_odds(checked)}
+        checked={settings.shows_odds}
+        on.change={settings.show_odds(checked)}
       />
       "Show the odds"
     </label>
-    if game.shows_odds {
+    if settings.shows_odds {
       bets = game.now.best_bets()
       <div class="bets" role="group" aria-label="Best bets">
         for square in bets[..min(bet_count, bets.size)] {
-          <button class="small" on.click={game.aim_at(square)}>
+          <button class="small" on.click={aim.point_at(square)}>
             "{grid.name(square)} " <b>{words.percent(game.now.chance(square))}</b>
           </button>
         }

@@ -1,0 +1,93 @@
+// Page tests of reloads, links and other tabs.
+import test_tabs { css, wait }
+import ./player { dig, go_home, open_wood, pick, sniff, text }
+
+with test_tabs
+
+test "a reload, or a visit with no wood in its address, carries on with the same morning" {
+  tab = open_wood()
+  sniff(tab, "K7")
+  dig(tab, "J7", 2)
+  tab.visit(each("/?wood=7", "/", "/?wood=nonsense", "/?wood=0"))
+  expect text(tab, ".wood-number, .clock b, .square-name") == "Wood 7 | 6:11 | J7"
+  expect text(tab, ".notebook b") == "Empty to 12 cm | Excited"
+  expect tab.address().ends_with("?wood=7")
+}
+
+test "a new wood asks first, calls off the move that's under way, and starts afresh" {
+  tab = open_wood()
+  sniff(tab, "K7")
+  tab.click("New wood")
+  tab.click("Keep hunting")
+  expect text(tab, ".clock b") == "6:06"
+  tab.click("Dig")
+  tab.click("New wood")
+  tab.click("Leave")
+  wait(3s)
+  expect text(tab, ".clock b, .square-name") == "6:00 | F8"
+  expect not tab.address().ends_with("?wood=7")
+  tab.visit("/?wood=7")
+  expect text(tab, ".clock b") == "6:06"
+}
+
+test "a finished wood stays finished, is counted once, and can be sent to a friend" {
+  tab = open_wood()
+  dig(tab, "K7", 1)
+  go_home(tab)
+  tab.reload()
+  expect text(tab, ".tally") == "So far you’ve won 0, drawn 0 and lost 1."
+  tab.click("Copy this wood’s link")
+  expect (tab.copied() else "").ends_with("/?wood=7")
+  tab.click("Hunt another wood")
+  expect text(tab, ".clock b") == "6:00"
+}
+
+test "a morning is only marked as played blind if the odds stayed hidden" {
+  tab = open_wood()
+  tab.click("Show the odds")
+  sniff(tab, "K7")
+  has_peeked = each(false, true)
+  if has_peeked {
+    tab.click("Show the odds")
+    tab.click("Show the odds")
+  }
+
+  tab.reload()
+  expect not tab.is_checked("Show the odds")
+  go_home(tab)
+  expect tab.is_visible("Played with the odds hidden") == not has_peeked
+}
+
+test "two tabs in one wood share its morning, even if both move at once" {
+  one = open_wood()
+  other = open_wood()
+  pick(one, "A1")
+  pick(other, "K7")
+  one.click("Sniff")
+  other.click("Dig")
+  wait(5s)
+  for tab in [one, other] {
+    expect text(tab, ".clock b, .notebook b") == "6:06 | Truffle!"
+  }
+}
+
+test "a tab in another wood is left alone" {
+  one = open_wood()
+  other = open_wood("/?wood=8")
+  sniff(one, "K7")
+  sniff(other, "F8")
+  one.reload()
+  expect [one, other].map(tab => text(tab, ".clock b")) == ["6:06", "6:03"]
+}
+
+test "the game can be played when the saved diary is damaged, or nothing can be saved" {
+  tab = open_wood()
+  tab.store(:local, "diary", `{"visits":[{"wood":7,"moves":[{"sniff":999}]}]}`)
+  tab.reload()
+  tab.set_storage_full(true)
+  sniff(tab, "K7")
+  sniff(tab, "K7")
+  expect text(tab, ".clock b") == "6:09"
+  tab.click("Show the odds")
+  expect tab.count(css(".bets")) == 0
+}
