@@ -2,6 +2,7 @@
 import site
 import widgets/dialog
 import widgets/toasts
+import ./commands
 import ./game
 import ./views/debrief { Debrief }
 import ./views/hunting { Hunting }
@@ -10,7 +11,7 @@ import ./views/masthead { Masthead }
 const config = site.Config { base: "./" }
 
 view Page() {
-  <main class="dark">
+  <main class="dark" on.keydown={commands.press(event)}>
     <Masthead/>
     if game.debrief is some(review) {
       <Debrief key={game.wood_number} review={review}/>

@@ -127,3 +127,35 @@ test "hiding the odds leaves no trace of them, and marks what the pig did instea
     == [true, true, false]
   expect ["J7", "H7"].map(square => color(tab, square, x: -19.0, y: -19.0).r > 240) == [true, false]
 }
+
+test "a move can be made by keys alone, and a held key makes only one" {
+  tab = open_wood()
+  tab.focus(css(".picker"))
+  for key in ["up", "w", "w", "w", "e"] { tab.press(key) }
+  tab.key_down("d")
+  wait(2s)
+  tab.key_repeat("d")
+  tab.key_up("d")
+  wait(2s)
+  tab.press("s")
+  tab.press("o")
+  wait(2s)
+  expect text(tab, ".notebook span") == "Sniff at F7 | Dig 2 min at F7"
+  expect not tab.is_checked("Show the odds")
+}
+
+test "the guide gives the pig's rates, and keys do nothing while it's open" {
+  tab = open_wood()
+  expect text(tab, ".soils small") == "5 min | 10 min | 15 min"
+  tab.click("How to play")
+  expect text(tab, "dialog td")
+    == [
+      "Bright part | 5% | 15% | 80%",
+      "Dim part | 15% | 65% | 20%",
+      "None in the fan | 85% | 10% | 5%",
+    ].join(" | ")
+  tab.press("s")
+  wait(2s)
+  tab.click("Back to the wood")
+  expect text(tab, ".clock b") == "6:00"
+}

@@ -24,6 +24,10 @@ pub table rate(scent: Scent, reaction: Reaction) -> Int {
   :strong  | :excited => 16
 }
 
+pub fn chance_of(scent: Scent, reaction: Reaction) -> F64 {
+  F64(rate(scent, reaction)) / F64(die_sides)
+}
+
 pub fn react(scent: Scent, roll: Roll) -> Reaction {
   if roll < rate(scent, :bored) { return :bored }
   if roll < rate(scent, :bored) + rate(scent, :curious) { :curious } else { :excited }

@@ -62,18 +62,14 @@ fn bits_from_sniff(now: Situation, nose: Square) -> F64 {
   chances = [1.0 - strong - faint, faint, strong]
 
   surprise = entropy(Reaction.all.map(reaction => {
-    Scent.all.sum(scent => chances[Int(scent)] * share(scent, reaction))
+    Scent.all.sum(scent => chances[Int(scent)] * pig.chance_of(scent, reaction))
   }))
 
   noise = Scent.all.sum(scent => {
-    chances[Int(scent)] * entropy(Reaction.all.map(reaction => share(scent, reaction)))
+    chances[Int(scent)] * entropy(Reaction.all.map(reaction => pig.chance_of(scent, reaction)))
   })
 
   max(surprise - noise, 0.0)
-}
-
-fn share(scent: Scent, reaction: Reaction) -> F64 {
-  F64(pig.rate(scent, reaction)) / F64(pig.die_sides)
 }
 
 fn entropy(chances: [F64]) -> F64 {

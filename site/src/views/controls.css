@@ -17,6 +17,7 @@ small { color: var(--muted-foreground) }
 button { height: 44px; justify-content: start; border: 0; background: var(--tone); color: #1b1a10; font-size: 1.05rem; font-weight: 700 }
 button:hover:enabled { filter: brightness(1.1) }
 button.waiting { opacity: 0.6; cursor: progress }
+kbd { border: 1px solid rgb(0 0 0 / 0.3); background: none; color: inherit; box-shadow: none; opacity: 0.7 }
 .cost { margin-left: auto; font-weight: 500 }
 .minutes { display: flex; align-items: center; gap: 8px; font-variant-numeric: tabular-nums }
 .minutes input { flex: 1; min-width: 0; accent-color: var(--tone) }

@@ -66,7 +66,7 @@ view SniffChoice() {
   live squares = game.now.fan(aim.square).count(scent => scent != :nothing)
 
   <div class="choice sniff">
-    <MoveButton move={aim.sniff} label="Sniff"><Icon name={icons.wind}/></MoveButton>
+    <MoveButton move={aim.sniff} label="Sniff" shortcut="S"><Icon name={icons.wind}/></MoveButton>
     <p class="hint">
       if game.now.refusal(aim.sniff) is some(refusal) {
         {words.refusal_text(refusal)}
@@ -81,7 +81,7 @@ view DigChoice() {
   live longest = game.now.longest_dig(aim.square)
 
   <div class="choice dig">
-    <MoveButton move={aim.dig} label="Dig"><Icon name={icons.shovel}/></MoveButton>
+    <MoveButton move={aim.dig} label="Dig" shortcut="D"><Icon name={icons.shovel}/></MoveButton>
     <label class="minutes">
       <input
         type="range"
@@ -107,7 +107,7 @@ view DigChoice() {
   </div>
 }
 
-view MoveButton(move: Move, label: Str, children: view()) {
+view MoveButton(move: Move, label: Str, shortcut: Str, children: view()) {
   <button
     aria-label={label}
     disabled={not game.now.allows(move)}
@@ -116,6 +116,7 @@ view MoveButton(move: Move, label: Str, children: view()) {
   >
     children()
     {label}
+    <kbd class="wide-only">{shortcut}</kbd>
     if game.now.allows(move) { <span class="cost">"{game.now.cost(move)} min"</span> }
   </button>
 }

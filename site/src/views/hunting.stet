@@ -5,6 +5,7 @@ import ../settings
 import ../paint/scene { Scene }
 import ../rules/grid { Square }
 import ./controls { Controls, Ending, Report }
+import ./legend { Legend }
 import ./map { WoodMap }
 import ./morning { MorningBar }
 import ./notebook { Notebook, OddsSwitch }
@@ -58,7 +59,7 @@ pub view Hunting() {
       <Report/>
       if game.is_over { <Ending/> } else { <Controls/> }
       <OddsSwitch/>
-      <Notebook/>
+      if game.record.turns.is_empty() { <Legend/> } else { <Notebook/> }
     </aside>
   </div>
 }

@@ -2,6 +2,7 @@
 import icons { Icon }
 import widgets/dialog
 import ../game
+import ./guide { Guide }
 
 action ask_to_go_home() {
   skip if running
@@ -31,14 +32,18 @@ action ask_for_new_wood() {
 }
 
 pub view Masthead() {
+  var shows_guide = false
+
   <header>
     <h1>"The Pig’s Best Guess"</h1>
     <span class="wood-number">"Wood {game.wood_number}"</span>
+    <Tool label="How to play" on.click={@shows_guide = true}><Icon name={icons.book_open}/></Tool>
     if not game.is_over {
       <Tool label="Head home" on.click={ask_to_go_home()}><Icon name={icons.house}/></Tool>
     }
     <Tool label="New wood" on.click={ask_for_new_wood()}><Icon name={icons.trees}/></Tool>
   </header>
+  if @shows_guide { <Guide on.close={@shows_guide = false}/> }
 }
 
 // On a phone, only the icon shows.

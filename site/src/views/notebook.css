@@ -9,8 +9,7 @@
 .notebook { flex: 1 1 0; min-height: 5rem; margin: 0; padding: 0; overflow-y: auto; list-style: none; scrollbar-width: thin }
 li { display: flex; gap: 10px; margin: 0; padding: 4px 2px; border-top: 1px solid var(--border); font-size: 0.88rem }
 li b { margin-left: auto }
-time, .blank { color: var(--muted-foreground); font-variant-numeric: tabular-nums }
-.blank { padding-top: 10px; font-style: italic }
+time { color: var(--muted-foreground); font-variant-numeric: tabular-nums }
 
 @media (max-width: 820px) {
   .notebook { flex: none; max-height: 14rem }

@@ -58,11 +58,6 @@ pub view Notebook() {
         <OutcomeLabel turn={turn}/>
       </li>
     }
-    if game.record.turns.is_empty() {
-      <li class="blank">
-        "Truffles like oaks best, then hazels, and birches a little. Pines are no help."
-      </li>
-    }
   </ol>
 }
 
