@@ -31,6 +31,10 @@ main {
   padding: 0 20px 16px;
 }
 
+@media (max-width: 600px) {
+  main { padding-inline: 4px }
+}
+
 h1, h2, h3 { font-family: var(--font-heading); letter-spacing: 0 }
 
 .map { display: block; width: 100%; aspect-ratio: 940 / 700 }

@@ -1,5 +1,5 @@
-import test_tabs { css, wait }
-import ./player { color, dig, open_wood, pick, sniff, text }
+import test_tabs { css, open_blank_tab, wait }
+import ./player { color, dig, go_home, open_wood, pick, sniff, text }
 
 with test_tabs
 
@@ -158,4 +158,26 @@ test "the guide gives the pig's rates, and keys do nothing while it's open" {
   wait(2s)
   tab.click("Back to the wood")
   expect text(tab, ".clock b") == "6:00"
+}
+
+test "on a phone, the map and both moves fit on the screen, and a tap only aims" {
+  tab = open_blank_tab()
+  tab.add_touch_screen()
+  tab.resize(360, 640)
+  tab.set_frame_rate(2)
+  tab.visit("/?wood=7")
+  button = tab.bounding_box("Dig")
+  expect button.y + button.height <= 640.0 and not tab.overflows_horizontally(css("html"))
+
+  tab.finger_down(css(".map"), 25.0, 25.0)
+  tab.finger_up()
+  wait(2s)
+  expect text(tab, ".clock b, .square-name") == "6:00 | A1"
+  go_home(tab)
+  expect not tab.overflows_horizontally(css("html"))
+}
+
+test "no run of clicks and reloads breaks the page" {
+  set_time_limit(180s)
+  open_wood().run_random_steps(40)
 }

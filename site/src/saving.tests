@@ -5,6 +5,7 @@ import ./player { dig, go_home, open_wood, pick, sniff, text }
 with test_tabs
 
 test "a reload, or a visit with no wood in its address, carries on with the same morning" {
+  set_time_limit(120s)
   tab = open_wood()
   sniff(tab, "K7")
   dig(tab, "J7", 2)

@@ -46,9 +46,9 @@ pub fn paint_fan(pen: Pen, fan: Fan, opacity: F64) {
     if scent == :nothing { continue }
     strength = if scent == :strong { 1.0 } else { 0.45 }
     trace_square(pen, square)
-    pen.fill_style = "rgb(170 220 255 / {0.36 * strength * opacity})"
+    pen.fill_style = "rgb(70 175 255 / {0.46 * strength * opacity})"
     pen.fill()
-    pen.stroke_style = "rgb(200 235 255 / {0.85 * strength * opacity})"
+    pen.stroke_style = "rgb(170 222 255 / {(0.3 + 0.7 * strength) * opacity})"
     pen.line_width = 1.5
     pen.stroke()
   }

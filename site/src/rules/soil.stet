@@ -1,9 +1,9 @@
 // The soils, and how deep truffles lie. The burying and the odds both come from `deeper_than`.
 
-pub table Soil | label: Str     | centimeters_a_minute: Int {
-  loam         | "Soft loam"    | 6
-  clay         | "Heavy clay"   | 3
-  stony        | "Stony ground" | 2
+pub table Soil | label: Str   | centimeters_a_minute: Int {
+  loam         | "Soft loam"  | 6
+  clay         | "Heavy clay" | 3
+  stony        | "Stony soil" | 2
 }
 
 // Depths are in centimeters. No truffle lies below the bottom.

@@ -6,13 +6,14 @@ import ../settings
 import ../rules/clue { truffle_count }
 import ../rules/grid
 import ../rules/situation { Move, tether_minutes }
+import ../rules/wood
 import ../words
 
 pub view Report() {
   live lines = game.record.turns.last().map(turn => words.report(turn))
     else (
       "Three truffles lie in this wood.",
-      "Pick a square. Sniff the blue fan upwind of it, or dig there.",
+      "Find more than your rival by {words.clock_time(wood.morning_minutes)}. Pick a square, then have your pig sniff the blue fan, or dig.",
     )
 
   <div class="report" role="status">

@@ -20,5 +20,8 @@ h3 { margin: 0; font-size: 1.25rem; color: var(--foreground); white-space: nowra
 .key { margin: 0; text-align: center; font-size: 0.82rem; color: var(--muted-foreground) }
 
 @media (max-width: 700px) {
+  .debrief { padding: 0 6px }
   .maps { grid-template-columns: 1fr }
+  figcaption { flex-wrap: wrap; justify-content: space-between; row-gap: 0 }
+  .latest { order: 1; flex-basis: 100%; height: 1.5em }
 }

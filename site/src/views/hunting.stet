@@ -43,7 +43,10 @@ pub view Hunting() {
         role="application"
         aria-label="Pick a square with the arrow keys"
         tabindex="0"
-        on.keydown={step(event)}
+        on.keydown={
+          @hover = none
+          step(event)
+        }
       >
         <div
           role="presentation"

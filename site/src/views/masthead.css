@@ -1,4 +1,4 @@
-header { display: flex; align-items: center; gap: 2px; padding: 10px 0 }
+header { display: flex; align-items: center; gap: 2px; padding: 10px 0 10px 2.2% }
 h1 { margin: 0; font-size: 1.75rem; color: var(--gold); white-space: nowrap }
 .wood-number { margin: 6px auto 0 14px; color: var(--muted-foreground); white-space: nowrap }
 

@@ -1,5 +1,5 @@
 /* The padding lines the strip up with the wood inside the map's hedge. */
-.morning { display: flex; align-items: center; gap: 16px; padding: 0 3.2% }
+.morning { display: flex; align-items: center; gap: 16px; padding: 0 3.2% 4px }
 
 .clock { display: grid; min-width: 4.6rem; line-height: 1.1; font-variant-numeric: tabular-nums }
 .clock b { font: 700 1.6rem / 1 var(--font-heading) }
@@ -42,11 +42,15 @@ progress { width: 100%; height: 7px }
   .basket .full { animation: none }
 }
 
-@media (max-width: 1000px) {
+/* Where there's no room for the winds' names, the arrows stand for them. */
+@container (max-width: 740px) {
+  .wind-name { position: absolute; clip-path: inset(50%); width: 1px; overflow: hidden }
+  li[aria-current] small { color: inherit }
+}
+
+@container (max-width: 480px) {
   .morning { gap: 8px }
-  li { gap: 2px; padding-left: 2px; font-size: 0.7rem; line-height: 1.15 }
-  li small { display: block }
-  .wide-only { display: none }
+  li { gap: 2px; padding-left: 2px }
   .basket { gap: 2px }
-  .basket i { width: 19px; height: 19px }
+  .basket i { width: 20px; height: 20px }
 }

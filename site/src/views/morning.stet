@@ -19,8 +19,7 @@ pub view MorningBar(now: Situation) {
             <WindArrow wind={wind}/>
             <span>
               <small>"{words.clock_time(spell * spell_minutes)} "</small>
-              "{wind.label}"
-              <span class="wide-only">" wind"</span>
+              <span class="wind-name">"{wind.label} wind"</span>
             </span>
           </li>
         }
