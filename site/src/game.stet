@@ -6,6 +6,7 @@ import ./rules/grid
 import ./rules/review { Record, Review }
 import ./rules/situation { Move }
 import ./settings
+import ./sound
 
 // How long the page takes to show a minute's walk, and a sniff or a dig.
 const walking_pace = 250ms
@@ -64,9 +65,10 @@ pub action make(move: Move) {
   @doing = move
   await sleep(walking_pace * grid.walk_minutes(@now.pig_at, move.square()) + working_time)
   @doing = none
-  if @hunt.play(move) is none { return }
+  outcome = @hunt.play(move) else return
   @visit.moves.push(move)
   save()
+  sound.play(outcome)
 }
 
 fn call_off_move() {

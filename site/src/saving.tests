@@ -92,3 +92,10 @@ test "the game can be played when the saved diary is damaged, or nothing can be 
   tab.click("Show the odds")
   expect tab.count(css(".bets")) == 0
 }
+
+test "muting is remembered" {
+  tab = open_wood()
+  tab.click("Mute")
+  tab.reload()
+  expect tab.is_visible("Unmute")
+}

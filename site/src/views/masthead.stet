@@ -2,6 +2,7 @@
 import icons { Icon }
 import widgets/dialog
 import ../game
+import ../settings
 import ./guide { Guide }
 
 action ask_to_go_home() {
@@ -38,6 +39,12 @@ pub view Masthead() {
     <h1>"The Pig’s Best Guess"</h1>
     <span class="wood-number">"Wood {game.wood_number}"</span>
     <Tool label="How to play" on.click={@shows_guide = true}><Icon name={icons.book_open}/></Tool>
+    <Tool
+      label={if settings.has_sound { "Mute" } else { "Unmute" }}
+      on.click={settings.switch_sound()}
+    >
+      <Icon name={if settings.has_sound { icons.volume_2 } else { icons.volume_x }}/>
+    </Tool>
     if not game.is_over {
       <Tool label="Head home" on.click={ask_to_go_home()}><Icon name={icons.house}/></Tool>
     }
