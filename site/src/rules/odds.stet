@@ -8,7 +8,7 @@ import ./wood { Wood }
 // digits, and leaves room to multiply by a likelihood or by `certain`.
 const usual_total = 1 << 40
 
-// A chance is in millionths, and is rounded up, so it's zero only for what's impossible.
+// A chance is a whole number of millionths.
 pub const certain = 1_000_000
 
 data Guess { layout: Layout, weight: Size }
@@ -84,13 +84,35 @@ pub fn Odds.chances(self) -> List<Size> {
   claim result.size == square_count
   claim every square: Square { (result[square] > 0) == @allows_square(square) }
 
+  // Each is within a millionth of that square's share of the weight.
+  claim every square: Square {
+    (result[square] * @total() - weight_on(@guesses, square) * certain).abs() <= @total()
+  }
+
   var weights = List.filled(square_count, Size(0))
-  for guess in @guesses {
+  for done, guess in @guesses {
+    invariant every square: Square { weights[square] == weight_on(@guesses[..done], square) }
+
     weights[guess.layout.first] += guess.weight
     weights[guess.layout.second] += guess.weight
     weights[guess.layout.third] += guess.weight
   }
 
   total = @total()
-  weights.map(weight => Size((weight * certain).ceil_div(total)))
+  weights.map(weight => millionths(weight, total))
+}
+
+spec fn weight_on(guesses: [Guess], square: Square) -> Int {
+  guesses.sum(guess => if guess.layout.has(square) { guess.weight } else { 0 })
+}
+
+// Rounding never makes a doubtful thing impossible or certain.
+fn millionths(part: Size, whole: Size) -> Size {
+  require whole > 0
+  claim (result == 0) == (part == 0)
+  claim (result >= certain) == (part >= whole)
+  claim (result * whole - part * certain).abs() <= whole
+
+  rounded_up = (part * certain).ceil_div(whole)
+  if part < whole { min(rounded_up, certain - 1) } else { rounded_up }
 }

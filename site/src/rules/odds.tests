@@ -50,6 +50,12 @@ test "a whole morning of bored sniffs at one square doesn't rule it out" {
   expect odds.chances()[at("A1")] == 1
 }
 
+test "a whole morning of excited sniffs doesn't make a square certain" {
+  var odds = Odds(plain_wood([]))
+  for _ in 0..40 { odds.learn(sniff("A1", :excited)) }
+  expect odds.chances()[at("A1")] == certain - 1
+}
+
 test "each layout is drawn by as many tickets as it has weight" {
   // The first three layouts are A1 and B1 with C1, D1 and E1. The birch gives D1 a richness of two
   // and E1 three.

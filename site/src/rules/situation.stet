@@ -59,7 +59,7 @@ pub fn Situation.fan(self, nose: Square) -> Fan {
 
 // The chance that a truffle is still buried in this square.
 pub fn Situation.chance(self, square: Square) -> F64 {
-  if @found.has(square) { 0.0 } else { min(F64(@chances[square]) / F64(certain), 1.0) }
+  if @found.has(square) { 0.0 } else { F64(@chances[square]) / F64(certain) }
 }
 
 // The squares that may still have a truffle, with the likeliest first.
