@@ -9,6 +9,7 @@ test "picking a square shows its soil, its odds and what each move would cost" {
   expect text(tab, ".square-name, .ground, .walk, .chance b") == "J3 | Heavy clay | 3 min walk | 7%"
   expect text(tab, ".cost") == "6 min | 11 min"
   expect text(tab, ".sniff .hint") == "Covers 14 squares, into the west wind."
+  expect tab.value("Minutes of digging") == "6"
   tab.type("Minutes of digging", "5")
   expect text(tab, ".dig .cost") == "10 min"
   expect text(tab, ".dig .hint").starts_with("Goes down to 15 cm, and is 75% sure")
@@ -103,6 +104,9 @@ test "the wind shifts when the forecast says, and the fan turns with it" {
   sniff(tab, "B1")
   expect text(tab, ".clock b, .forecast [aria-current]") == "6:42 | 6:40 north wind"
   expect text(tab, ".sniff .hint") == "Covers 1 square, into the north wind."
+  expect text(tab, ".report strong") == "The wind has shifted to the north."
+  sniff(tab, "B1")
+  expect tab.count(css(".report strong")) == 0
 }
 
 test "the best bets are the likeliest squares, which glow, and a click aims at one" {

@@ -1,6 +1,7 @@
 .report { min-height: 72px }
 .report h2 { font-size: 1.3rem; margin: 0 0 2px }
 .report p { margin: 0; color: var(--muted-foreground); line-height: 1.35 }
+.report strong { color: var(--sky) }
 
 .controls { display: grid; gap: 10px; padding: 14px; border-radius: 14px; background: var(--card) }
 header { display: flex; align-items: center; gap: 12px }

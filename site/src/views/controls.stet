@@ -15,10 +15,15 @@ pub view Report() {
       "Three truffles lie in this wood.",
       "Find more than your rival by {words.clock_time(wood.morning_minutes)}. Pick a square, then have your pig sniff the blue fan, or dig.",
     )
+  live wind_before = game.record.turns.last()?.before.wind() else game.now.wind()
+  live has_wind_shifted = @wind_before != game.now.wind() and not game.is_over
 
   <div class="report" role="status">
     <h2>{@lines.0}</h2>
-    <p>{@lines.1}</p>
+    <p>
+      {@lines.1}
+      if @has_wind_shifted { <strong>" The wind has shifted to the {game.now.wind().label}."</strong> }
+    </p>
   </div>
 }
 
