@@ -13,6 +13,10 @@ test "picking a square shows its soil, its odds and what each move would cost" {
   tab.type("Minutes of digging", "5")
   expect text(tab, ".dig .cost") == "10 min"
   expect text(tab, ".dig .hint").starts_with("Goes down to 15 cm, and is 75% sure")
+
+  // Another square starts from its own soil's usual time.
+  pick(tab, "A2")
+  expect tab.value("Minutes of digging") == "9"
 }
 
 test "the arrow keys move the aim, and stop at the edge" {
@@ -97,6 +101,7 @@ test "the clock, the basket and the notebook keep count" {
 test "the wind shifts when the forecast says, and the fan turns with it" {
   tab = open_wood()
   expect text(tab, ".forecast li") == "6:00 west wind | 6:40 north wind | 7:20 south-east wind"
+  expect (tab.attribute(css("[aria-current] .arrow"), "style") else "").contains("270deg")
   dig(tab, "A1", 15)
   dig(tab, "B1", 15)
   expect text(tab, ".clock b, .forecast [aria-current]") == "6:39 | 6:00 west wind"

@@ -16,6 +16,7 @@ test "finding all three ends the morning, and the sooner basket wins" {
   expect text(tab, ".ending h2") == "That’s all three!"
   tab.click("See how he did")
   expect text(tab, ".verdict h2") == "You beat the Reverend!"
+  expect text(tab, ".tally") == "So far you’ve won 1, drawn 0 and lost 0."
   expect text(tab, ".reason")
     == "You each found 3 truffles. You had yours by 6:26, and he had his by 7:42."
 }
@@ -115,4 +116,16 @@ test "a morning with no moves has no instinct to rate" {
   tab = open_wood()
   go_home(tab)
   expect tab.count(css(".instinct")) == 0 and tab.is_visible("You made no moves.")
+}
+
+test "each map shows its own hunter's finds, as of the chosen minute" {
+  tab = open_wood()
+  tab.set_reduced_motion(true)
+  go_home(tab)
+  wait(1s)
+  expect color(tab, "K7", x: -14.0, y: -22.0, map: ".theirs .map").r > 200
+  expect color(tab, "K7", x: -14.0, y: -22.0, map: ".mine .map").r < 170
+  tab.type("Time of the morning", "10")
+  wait(1s)
+  expect color(tab, "K7", x: -14.0, y: -22.0, map: ".theirs .map").r < 170
 }

@@ -20,6 +20,9 @@ pub fn paint_dawn(pen: Pen, minute: Int) {
   pen.fill()
 }
 
+// The angle that the wind blows toward.
+fn heading(wind: Wind) -> F64 { F64(-wind.y).atan2(F64(-wind.x)) }
+
 // Each gust is a streak behind a leaf, which fades in at a new place and blows downwind.
 pub fn paint_gusts(pen: Pen, wind: Wind, seconds: F64) {
   for gust in 0..gust_count {
@@ -32,7 +35,7 @@ pub fn paint_gusts(pen: Pen, wind: Wind, seconds: F64) {
 
     progress = age.floor_mod(1.0)
     at(pen, middle, () => {
-      pen.rotate(F64(-wind.y).atan2(F64(-wind.x)))
+      pen.rotate(heading(wind))
       pen.global_alpha = (progress * pi).sin()
       path = List.filled_by(9, step => {
         x = 130.0 * (progress - 0.5) - 6.0 * F64(step)

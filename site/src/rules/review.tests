@@ -1,6 +1,7 @@
 import ./grid { at }
 import ./hunt { plain_hunt }
-import ./pig { Reaction }
+import ./pig { Reaction, Scent }
+import ./situation { plain_situation }
 
 // The moves end at minutes 4, 10, 13 and 25.
 fn short_morning() -> Hunt {
@@ -76,4 +77,22 @@ test "over sixty mornings, the odds come true, and the rival finds most of the t
   // Chance alone moves the difference by about nine.
   expect (F64(found) - expected).abs() < 20.0
   expect found >= 125
+}
+
+test "a square's marks stay with the wind that blew at the time" {
+  var hunt = plain_hunt()
+  _ = hunt.play(:sniff(at("F5")))
+  while hunt.now.wind() == :north { _ = hunt.play(:sniff(at("A1"))) }
+  record = Record.of(hunt)
+  expect ["F4", "F2", "H5"].map(label => record.sniffs_over(at(label)).map(mark => mark.1).first())
+    == [some(Scent.strong), some(Scent.faint), none]
+}
+
+test "a last dig with two fifths of the best chance is rated forty" {
+  var before = plain_situation()
+  before.minute = 116
+  before.chances[at("E6")] = 500_000
+  before.chances[at("G6")] = 200_000
+  opinion = judge(Turn { before, move: :dig(at("G6"), 1), outcome: :empty(6) })
+  expect opinion.advice == :dig(at("E6"), 1) and opinion.rating == 40
 }

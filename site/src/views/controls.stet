@@ -22,7 +22,9 @@ pub view Report() {
     <h2>{@lines.0}</h2>
     <p>
       {@lines.1}
-      if @has_wind_shifted { <strong>" The wind has shifted to the {game.now.wind().label}."</strong> }
+      if @has_wind_shifted {
+        <strong>" The wind has shifted to the {game.now.wind().label}."</strong>
+      }
     </p>
   </div>
 }
