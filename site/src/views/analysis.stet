@@ -32,10 +32,12 @@ pub view Figures(review: Review) {
     <div class="nose">
       <dt>"Your pig"</dt>
       <dd class="figure">
-        "{(@missed + @false_alarms).with_noun("slip", "slips")} in {review.player.sniff_count().with_noun("sniff", "sniffs")}"
+        "{(@missed + @false_alarms).with_noun("slip", "slips")} in "
+        {review.player.sniff_count().with_noun("sniff", "sniffs")}
       </dd>
       <dd>
-        "She missed {@missed.with_noun("real scent", "real scents")}, and raised {@false_alarms.with_noun("false alarm", "false alarms")}."
+        "She missed {@missed.with_noun("real scent", "real scents")}, "
+        "and raised {@false_alarms.with_noun("false alarm", "false alarms")}."
       </dd>
     </div>
   </dl>
