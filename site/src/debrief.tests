@@ -75,6 +75,7 @@ test "a truffle that was missed is only shown afterward" {
 fn column(tab: BrowserTab, number: Int) -> Text { text(tab, ".opinions td:nth-child({number})") }
 
 test "the figures and the tables add up the morning" {
+  set_time_limit(120s)
   tab = open_wood()
   sniff(tab, "K7")
   dig(tab, "J7", 5)

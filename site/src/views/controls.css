@@ -27,7 +27,8 @@ kbd { border: 1px solid rgb(0 0 0 / 0.3); background: none; color: inherit; box-
 .dig .hint { min-height: 2.7em }
 
 .ending { --tone: var(--gold); display: grid; gap: 10px; padding: 18px; border-radius: 14px; background: var(--card) }
-.ending h2, .ending p { margin: 0 }
+.ending h2 { margin: 0; font-size: 1.3rem; color: var(--gold) }
+.ending p { margin: 0 0 6px }
 .ending button { justify-content: center }
 
 @media (max-width: 820px) {

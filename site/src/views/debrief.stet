@@ -40,7 +40,8 @@ pub view Debrief(review: Review) {
           if not game.saw_odds and not review.opinions.is_empty() {
             <span class="badge primary">"Played with the odds hidden"</span>
           }
-          "So far you’ve won {game.past.count(:won)}, drawn {game.past.count(:drawn)} and lost {game.past.count(:lost)}."
+          "So far you’ve won {game.past.count(:won)}, drawn {game.past.count(:drawn)} "
+          "and lost {game.past.count(:lost)}."
         </p>
       </hgroup>
       <div class="row">
