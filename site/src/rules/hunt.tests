@@ -94,6 +94,17 @@ fn model_likelihood(turn: Turn, truffles: [Square]) -> F64 {
   }
 }
 
+// The furthest that any square's chance is from the model's.
+fn millionths_from_model(hunt: Hunt) -> F64 {
+  var furthest = 0.0
+  for square, chance in model_chances(hunt) {
+    if chance.is_nan() { panic("the model has no layout left") }
+    furthest = max(furthest, (F64(hunt.now.chances[square]) - chance * 1e6).abs())
+  }
+
+  furthest
+}
+
 test "the odds match a slow model after a morning of mixed moves" {
   set_time_limit(120s)
   number = each(1, 2, 3)
@@ -106,7 +117,42 @@ test "the odds match a slow model after a morning of mixed moves" {
     if hunt.turns.size == 6 { _ = hunt.play(:dig(hunt.secret.layout.second, 5)) }
   }
 
-  for square, chance in model_chances(hunt) {
-    expect (F64(hunt.now.chances[square]) / 1e6 - chance).abs() < 2e-6
+  expect millionths_from_model(hunt) < 2.0
+}
+
+// Each of these digs to just above two deep truffles, sniffs wherever she'll miss them, and then
+// finds both. That leaves only layouts that had looked hopeless. When all the weights shared one
+// scale, those had been rounded up to the same weight, and the map came out flat.
+test "the odds match the slow model after two finds at very unlikely squares" {
+  (number, first, second, noses) = each(
+    (33247, ("A2", 9), ("G1", 4), "I4 I4 I4 E4 A4 D1 D1 D1 D1"),
+    (25401, ("B2", 14), ("K5", 14), "K3 J3 K2 K2 C1"),
+    (65354, ("F5", 9), ("H7", 13), ""),
+  )
+
+  var hunt = Hunt.in_wood(number)
+  for (label, minutes) in [first, second] { _ = hunt.play(:dig(at(label), minutes)) }
+  for nose in noses.split(' ') {
+    if not nose.is_empty() { expect hunt.play(:sniff(at(nose))) == :reaction(:bored) }
   }
+
+  for (label, _) in [first, second] { expect hunt.play(:dig(at(label), 1)) is some(:truffle(_)) }
+  expect millionths_from_model(hunt) < 2.0
+}
+
+// Digs at a truffle are a kind of their own, since a drawn square would seldom have one.
+type Step = make(Move) | dig_at_truffle(which: u8, minutes: situation.DigMinutes)
+
+test "the odds match the slow model after any moves in any wood" (number: u32, steps: List<Step>) {
+  set_time_limit(120s)
+  var hunt = Hunt.in_wood(number)
+  truffles = hunt.secret.layout.squares()
+  for step in steps {
+    _ = hunt.play(match step {
+      :make(move) => move
+      :dig_at_truffle(which, minutes) => :dig(truffles[which % 3], 1 + minutes % 5)
+    })
+  }
+
+  expect millionths_from_model(hunt) < 2.0
 }

@@ -64,3 +64,12 @@ test "each layout is drawn by as many tickets as it has weight" {
     == ["C1", "D1", "D1", "E1", "E1", "E1", "G1"]
   expect odds.draw(odds.total() - 1).squares() == [at("I8"), at("J8"), at("K8")]
 }
+
+test "a square that has looked hopeless gets its odds back when the clues turn" {
+  // Twenty bored sniffs divide its odds by 17 each, and twenty excited ones multiply them by 16.
+  // That takes 3 to 85 down to 3 × (16 / 17)^20 to 85, which is 0.8924 to 85.
+  var odds = Odds(plain_wood([]))
+  for _ in 0..20 { odds.learn(sniff("A1", :bored)) }
+  for _ in 0..20 { odds.learn(sniff("A1", :excited)) }
+  expect odds.chances()[at("A1")] == 10_390
+}
