@@ -2,6 +2,7 @@
 import ./grid { Square, square_count }
 import ./pig { Reaction, Scent }
 import ./soil { Depth }
+import ./weight { Factor }
 
 pub const truffle_count = 3
 
@@ -28,7 +29,7 @@ pub type Clue =
 
 // How likely this clue would be if the truffles lay this way. Only the ratios between layouts
 // matter, so each kind of clue has a scale of its own.
-pub fn Clue.likelihood(self, layout: Layout) -> Size {
+pub fn Clue.likelihood(self, layout: Layout) -> Factor {
   match self {
     :sniff(fan, reaction) => pig.rate(layout.scent_in(fan), reaction)
     :empty_hole(square, from, to) => soil.deeper_than(if layout.has(square) { to } else { from })

@@ -1,5 +1,6 @@
 // Bayes' rule, over every way that the truffles could lie. There are some 76,000 of those, which is
 // few enough to weigh them all, so a scent in one place rightly lowers the odds everywhere else.
+import ./bayes
 import ./clue { Clue, Layout }
 import ./grid { Square, square_count }
 import ./weight { Weight }
@@ -10,17 +11,55 @@ pub const certain = 1_000_000
 
 data Guess { layout: Layout, weight: Weight }
 
-// To be added up, the weights are all counted in the unit of the heaviest.
-pub type Odds { guesses: List<Guess>, unit_bits: Size = 0 }
-  claim every guess in @guesses { guess.weight.dropped_bits <= @unit_bits }
+// This is how many ways there are to choose three squares.
+const layout_count = square_count * (square_count - 1) * (square_count - 2) / 6
 
-// Before any clue, a layout is as likely as the product of its squares' richness.
+pub type Odds {
+  guesses: List<Guess>,
+  // To be added up, the weights are all counted in the unit of the heaviest.
+  unit_bits: Size = 0,
+  // What these odds were worked out from.
+  pub readonly wood: ProofOnly<Wood>,
+  pub readonly clues: ProofOnly<List<Clue>> = proof_only([]),
+}
+  // Each layout that the trees allow is weighed once.
+  claim every layout: Layout {
+    @guesses.count(guess => guess.layout == layout) == min(bayes.starting_weight(@wood, layout), 1)
+  }
+  claim @guesses.size <= layout_count
+
+  // Its weight is the one that Bayes' rule gives, but for one rounding for each clue.
+  claim every guess in @guesses {
+    guess.weight.is_near(bayes.weight(@wood, @clues, guess.layout), @clues.size)
+  }
+
+  claim every guess in @guesses { guess.weight.dropped_bits <= @unit_bits }
+  claim @unit_bits == 0 or any guess in @guesses { guess.weight.dropped_bits == @unit_bits }
+
 pub fn Odds.new(wood: Wood) -> Odds {
+  claim identical(result.wood, wood) and result.clues.is_empty()
+
   richness = grid.all_squares().map(square => wood.richness(square))
   var guesses = List<Guess>()
   for first in 0..square_count {
+    invariant is_started_up_to(wood, guesses, first, 0, 0)
+    invariant 6 * guesses.size + triples(square_count - first) <= 6 * layout_count
+
     for second in first + 1..square_count {
+      invariant is_started_up_to(wood, guesses, first, second, 0)
+      invariant 6 * guesses.size
+          + triples(square_count - first - 1)
+          + 3 * pairs(square_count - second)
+        <= 6 * layout_count
+
       for third in second + 1..square_count {
+        invariant is_started_up_to(wood, guesses, first, second, third)
+        invariant 6 * guesses.size
+            + triples(square_count - first - 1)
+            + 3 * pairs(square_count - second - 1)
+            + 6 * (square_count - third)
+          <= 6 * layout_count
+
         weight = richness[first] * richness[second] * richness[third]
         if weight > 0 {
           guesses.push(Guess { layout: Layout { first, second, third }, weight: Weight(weight) })
@@ -29,8 +68,33 @@ pub fn Odds.new(wood: Wood) -> Odds {
     }
   }
 
-  Odds { guesses }
+  Odds { guesses, wood: proof_only(wood) }
 }
+
+// The layouts that come before these three squares have their starting weights, and no others do.
+spec fn is_started_up_to(
+  wood: Wood,
+  guesses: [Guess],
+  first: Int,
+  second: Int,
+  third: Int,
+) -> Bool {
+  (every layout: Layout {
+    is_done = layout.first < first
+      or (layout.first == first
+        and (layout.second < second or (layout.second == second and layout.third < third)))
+    guesses.count(guess => guess.layout == layout)
+      == if is_done { min(bayes.starting_weight(wood, layout), 1) } else { 0 }
+  })
+    and every guess in guesses {
+      guess.weight.dropped_bits == 0
+        and guess.weight.kept == bayes.starting_weight(wood, guess.layout)
+    }
+}
+
+// These count the ways to pick squares in order, out of so many.
+spec fn pairs(squares: Int) -> Int { squares * (squares - 1) }
+spec fn triples(squares: Int) -> Int { squares * (squares - 1) * (squares - 2) }
 
 pub fn Odds.total(self) -> Int { @guesses.sum(guess => guess.weight.in_units(@unit_bits)) }
 
@@ -59,6 +123,8 @@ pub fn Odds.draw(self, ticket: Int) -> Layout {
 }
 
 pub fn Odds.learn(edit self, clue: Clue) {
+  claim identical(@wood, old @wood) and identical(@clues, old @clues + [clue])
+
   // Every weight is multiplied by the clue's likelihood, and rounded up by a hair at most.
   claim @guesses.size == old @guesses.size
   claim every i, guess in old @guesses {
@@ -77,7 +143,21 @@ pub fn Odds.learn(edit self, clue: Clue) {
     unit_bits = max(unit_bits, guess.weight.dropped_bits)
   }
 
+  prove every i, guess in old @guesses {
+    @guesses[i].weight.is_near(bayes.weight(@wood, @clues + [clue], guess.layout), @clues.size + 1)
+  } by {
+    spec exact = bayes.weight(@wood, @clues, guess.layout)
+    weight.roundings_add_up(
+      guess.weight,
+      @guesses[i].weight,
+      exact,
+      clue.likelihood(guess.layout),
+      @clues.size,
+    )
+  }
+
   @unit_bits = unit_bits
+  @clues = proof_only(@clues + [clue])
 }
 
 // For each square, the chance that a truffle grew there.

@@ -79,3 +79,27 @@ fn power_of_two(bits: Size) -> Kept {
   prove powers_of_two[bits] == 1 << bits by { cases bits }
   powers_of_two[bits]
 }
+
+pub proof fn roundings_add_up(
+  before: Weight,
+  after: Weight,
+  exact: Int,
+  factor: Factor,
+  roundings: Int,
+) {
+  require roundings >= 0 and before.is_near(exact, roundings)
+  require after.is_near(before.amount() * factor, 1)
+  claim after.is_near(exact * factor, roundings + 1)
+
+  spec left = least_kept - roundings
+  scaling_keeps_order(exact, before.amount(), factor)
+  scaling_keeps_order(before.amount() * left, exact * least_kept, factor)
+  scaling_keeps_order(0, after.amount(), roundings)
+  if left > 0 {
+    scaling_keeps_order(
+      after.amount() * (least_kept - 1),
+      before.amount() * factor * least_kept,
+      left,
+    )
+  }
+}

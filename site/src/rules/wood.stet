@@ -13,6 +13,10 @@ pub table Species | label: Str | beside: Size | beyond: Size {
   pine            | "Pine"     | 0            | 0
 }
 
+// Oak beats hazel, hazel beats birch, and pine is no help.
+claim Species.oak.beside > Species.hazel.beside > Species.birch.beside > Species.pine.beside == 0
+claim Species.oak.beyond > Species.hazel.beyond > Species.birch.beyond > Species.pine.beyond == 0
+
 pub data Tree { species: Species, square: Square }
 
 pub const morning_minutes = 120
@@ -25,7 +29,7 @@ pub const spell_minutes = morning_minutes / spell_count
 pub const gate: Square = square_count - 1 - grid.columns / 2
 
 pub data Wood { trees: List<Tree>, soils: List<Soil>, winds: List<Wind> }
-  where soils.size == square_count and winds.size == spell_count
+  where trees.size <= planting.size and soils.size == square_count and winds.size == spell_count
 
 pub fn Wood.tree_at(self, square: Square) -> Species? {
   @trees.first_where(tree => tree.square == square)?.species
@@ -35,8 +39,26 @@ pub fn spell_at(minute: Size) -> Int { min(minute / spell_minutes, spell_count -
 
 pub fn Wood.wind_at(self, minute: Size) -> Wind { @winds[spell_at(minute)] }
 
+pub type Richness = Int where 0 <= it <= 1 + planting.size * Species.oak.beside
+
 // How strongly a square attracts truffles, compared with open ground. None grow in a trunk.
-pub fn Wood.richness(self, square: Square) -> Size {
+pub fn Wood.richness(self, square: Square) -> Richness {
+  claim never panics
+  claim (result == 0) == any tree in @trees { tree.square == square }
+
+  // Each tree enriches the ground near it, and no other.
+  claim every tree in @trees {
+    steps = grid.steps_between(tree.square, square)
+    if result > 0 and steps == 1 { result > tree.species.beside }
+  }
+
+  claim every tree in @trees {
+    steps = grid.steps_between(tree.square, square)
+    if result > 0 and steps == 2 { result > tree.species.beyond }
+  }
+
+  claim if every tree in @trees { grid.steps_between(tree.square, square) > 2 } { result == 1 }
+
   if @tree_at(square) is not none { return 0 }
   1 + @trees.sum(tree => match grid.steps_between(tree.square, square) {
     1 => tree.species.beside
