@@ -3,8 +3,10 @@
 import ./bayes
 import ./clue { Clue, Layout }
 import ./grid { Square, square_count }
-import ./weight { Weight }
+import ./weight { Weight, least_kept }
 import ./wood { Wood }
+
+part odds_proofs
 
 // A chance is a whole number of millionths.
 pub const certain = 1_000_000
@@ -42,23 +44,16 @@ pub fn Odds.new(wood: Wood) -> Odds {
   richness = grid.all_squares().map(square => wood.richness(square))
   var guesses = List<Guess>()
   for first in 0..square_count {
-    invariant is_started_up_to(wood, guesses, first, 0, 0)
-    invariant 6 * guesses.size + triples(square_count - first) <= 6 * layout_count
+    invariant is_started(wood, guesses, first, 0, 0)
+    invariant has_room(guesses.size, first, first + 1, first + 2)
 
     for second in first + 1..square_count {
-      invariant is_started_up_to(wood, guesses, first, second, 0)
-      invariant 6 * guesses.size
-          + triples(square_count - first - 1)
-          + 3 * pairs(square_count - second)
-        <= 6 * layout_count
+      invariant is_started(wood, guesses, first, second, 0)
+      invariant has_room(guesses.size, first, second, second + 1)
 
       for third in second + 1..square_count {
-        invariant is_started_up_to(wood, guesses, first, second, third)
-        invariant 6 * guesses.size
-            + triples(square_count - first - 1)
-            + 3 * pairs(square_count - second - 1)
-            + 6 * (square_count - third)
-          <= 6 * layout_count
+        invariant is_started(wood, guesses, first, second, third)
+        invariant has_room(guesses.size, first, second, third)
 
         weight = richness[first] * richness[second] * richness[third]
         if weight > 0 {
@@ -71,30 +66,7 @@ pub fn Odds.new(wood: Wood) -> Odds {
   Odds { guesses, wood: proof_only(wood) }
 }
 
-// The layouts that come before these three squares have their starting weights, and no others do.
-spec fn is_started_up_to(
-  wood: Wood,
-  guesses: [Guess],
-  first: Int,
-  second: Int,
-  third: Int,
-) -> Bool {
-  (every layout: Layout {
-    is_done = layout.first < first
-      or (layout.first == first
-        and (layout.second < second or (layout.second == second and layout.third < third)))
-    guesses.count(guess => guess.layout == layout)
-      == if is_done { min(bayes.starting_weight(wood, layout), 1) } else { 0 }
-  })
-    and every guess in guesses {
-      guess.weight.dropped_bits == 0
-        and guess.weight.kept == bayes.starting_weight(wood, guess.layout)
-    }
-}
-
-// These count the ways to pick squares in order, out of so many.
-spec fn pairs(squares: Int) -> Int { squares * (squares - 1) }
-spec fn triples(squares: Int) -> Int { squares * (squares - 1) * (squares - 2) }
+pub spec fn Odds.layouts(self) -> [Layout] { @guesses.map(guess => guess.layout) }
 
 pub fn Odds.total(self) -> Int { @guesses.sum(guess => guess.weight.in_units(@unit_bits)) }
 
@@ -126,7 +98,7 @@ pub fn Odds.learn(edit self, clue: Clue) {
   claim identical(@wood, old @wood) and identical(@clues, old @clues + [clue])
 
   // Every weight is multiplied by the clue's likelihood, and rounded up by a hair at most.
-  claim @guesses.size == old @guesses.size
+  claim identical(@layouts(), old @layouts())
   claim every i, guess in old @guesses {
     @guesses[i].layout == guess.layout
       and @guesses[i].weight.is_near(guess.weight.amount() * clue.likelihood(guess.layout), 1)
@@ -160,10 +132,15 @@ pub fn Odds.learn(edit self, clue: Clue) {
   @clues = proof_only(@clues + [clue])
 }
 
+// Rounding is only bounded for this many clues, which is far more than a morning has room for.
+pub const most_clues = 1000
+
 // For each square, the chance that a truffle grew there.
 pub fn Odds.chances(self) -> List<Size> {
   claim result.size == square_count
   claim every square: Square { (result[square] > 0) == @allows_square(square) }
+
+  claim if @clues.size <= most_clues { bayes.agrees(@wood, @clues, @layouts(), result) }
 
   // Each is within a millionth of that square's share of the weight.
   claim every square: Square {
@@ -184,18 +161,23 @@ pub fn Odds.chances(self) -> List<Size> {
     total += units
   }
 
-  weights.map(weight => millionths(weight, total))
-}
+  chances = weights.map(weight => millionths(weight, total))
+  prove every square: Square {
+    if @clues.size <= most_clues {
+      bayes.is_share(@wood, @clues, @layouts(), square, chances[square])
+    }
+  } by {
+    rounding_is_small(self, square, chances[square])
+  }
 
-spec fn units_on(guesses: [Guess], unit_bits: Size, square: Square) -> Int {
-  guesses.sum(guess => if guess.layout.has(square) { guess.weight.in_units(unit_bits) } else { 0 })
+  chances
 }
 
 // Rounding never makes a doubtful thing impossible or certain.
 fn millionths(part: Int, whole: Int) -> Size {
   require 0 <= part <= whole and whole > 0
   claim (result == 0) == (part == 0)
-  claim (result >= certain) == (part >= whole)
+  claim result <= certain and (result == certain) == (part == whole)
   claim (result * whole - part * certain).abs() <= whole
 
   rounded_up = Size((i128(part) * certain + whole - 1) / whole)
