@@ -38,6 +38,8 @@ pub spec fn is_share(
 }
 
 pub spec fn agrees(wood: Wood, clues: [Clue], layouts: [Layout], chances: [Size]) -> Bool {
+  opaque
+
   chances.size == square_count
     and every square: Square { is_share(wood, clues, layouts, square, chances[square]) }
 }

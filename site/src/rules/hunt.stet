@@ -1,12 +1,16 @@
 // One hunter's morning. Only this file's methods can spend its minutes or change its odds.
 import random
+import ./bayes
 import ./clue { Layout }
 import ./grid { Square }
-import ./odds { Odds }
+import ./odds { Odds, certain }
+import ./pig { Scent }
 import ./secret { Secret }
 import ./situation { Move, Outcome, Situation }
 import ./soil
 import ./wood { Wood, morning_minutes }
+
+part hunt_spec
 
 // A move that's been made.
 pub data Turn { before: Situation, move: Move, outcome: Outcome }
@@ -25,10 +29,33 @@ pub type Hunt {
   // Every move costs whole minutes, which all come out of the one morning.
   claim every turn in @turns { turn.minutes() >= 1 }
   claim @now.minute == @turns.sum(turn => turn.minutes()) and @now.minute <= morning_minutes
+  claim @turns.size <= @now.minute
+
+  // The turns are an unbroken record from the start of the morning. Each was open to the hunter,
+  // and had the outcome that the truffles and the dice gave it.
+  claim is_dawn(known_after(@turns, @now, 0))
+  claim every i, turn in @turns { turn.leads_to(known_after(@turns, @now, i + 1)) }
+  claim every turn in @turns { turn.before.allows(turn.move) }
+  claim every i, turn in @turns { turn.is_honest(@secret, @turns[..i]) }
+
+  // The odds have this wood's trees and one clue for each turn, which says just what that turn did.
+  claim identical(@odds.wood, @now.wood) and @odds.clues.size == @turns.size
+  claim every i, turn in @turns {
+    every layout: Layout { @odds.clues[i].likelihood(layout) == turn.likelihood(layout) }
+  }
+
+  // At each point of the morning, the chances are what Bayes' rule makes of the clues until then.
+  claim bayes.agrees(@now.wood, @odds.clues, @odds.layouts(), @now.chances)
+  claim every i, turn in @turns {
+    bayes.agrees(@now.wood, @odds.clues[..i], @odds.layouts(), turn.before.chances)
+  }
 
   // The map shows what the odds allow, and they always allow the truth.
   claim every square: Square { (@now.chances[square] > 0) == @odds.allows_square(square) }
   claim @odds.allows(@secret.layout)
+
+  // The map never promises a truffle that isn't there.
+  claim every square: Square { @now.chances[square] < certain or @secret.layout.has(square) }
 
   // No hole goes past a truffle without finding it.
   claim every square: Square {
@@ -77,7 +104,11 @@ pub fn Hunt.truffles(self) -> Layout? {
 pub fn Hunt.play(edit self, move: Move) -> Outcome? {
   claim (result is none) == (old @has_gone_home or not old @now.allows(move))
   claim if result is none { identical(self, old self) }
-  claim identical(@secret, old @secret)
+  claim identical(@secret, old @secret) and identical(@now.wood, old @now.wood)
+  claim @has_gone_home == old @has_gone_home
+  claim if result is some(outcome) {
+    identical(@turns, old @turns + [Turn { before: old @now, move, outcome }])
+  }
 
   // A move takes its stated time, unless it ends early with a truffle.
   spec planned_end = old @now.minute + old @now.cost(move)
@@ -88,6 +119,10 @@ pub fn Hunt.play(edit self, move: Move) -> Outcome? {
   claim if result is some(outcome) and is_uncertain(outcome) {
     every square: Square { (@now.chances[square] > 0) == (old @now.chances[square] > 0) }
   }
+
+  // An empty hole that reaches the bottom does rule its square out, for good.
+  claim if result == :empty(soil.bottom) { @now.chances[move.square()] == 0 }
+  claim every square: Square { old @now.chances[square] > 0 or @now.chances[square] == 0 }
 
   if @has_gone_home or not @now.allows(move) { return none }
   outcome = @outcome_of(move)

@@ -140,6 +140,11 @@ pub fn Odds.chances(self) -> List<Size> {
   claim result.size == square_count
   claim every square: Square { (result[square] > 0) == @allows_square(square) }
 
+  // A square is certain only if every layout that's still possible has it.
+  claim every square: Square {
+    result[square] < certain or every layout: Layout { layout.has(square) or not @allows(layout) }
+  }
+
   claim if @clues.size <= most_clues { bayes.agrees(@wood, @clues, @layouts(), result) }
 
   // Each is within a millionth of that square's share of the weight.
@@ -152,6 +157,12 @@ pub fn Odds.chances(self) -> List<Size> {
     invariant total == @guesses[..done].sum(guess => guess.weight.in_units(@unit_bits))
     invariant every square: Square {
       weights[square] == units_on(@guesses[..done], @unit_bits, square)
+    }
+
+    invariant every square: Square {
+      weights[square] <= total and every earlier in @guesses[..done] {
+        weights[square] < total or earlier.layout.has(square) or earlier.weight.kept == 0
+      }
     }
 
     units = guess.weight.in_units(@unit_bits)
