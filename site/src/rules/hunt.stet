@@ -76,9 +76,18 @@ pub fn Hunt.new(take wood: Wood, take secret: Secret) -> Hunt {
 
 // The same number always gives the same wood, truffles and dice.
 pub fn Hunt.in_wood(number: Int) -> Hunt {
+  claim result.turns.is_empty() and not result.has_gone_home
+  claim result.secret.is_drawn_from(result.odds, generator_after_growing(number))
+
   var rng = random.new(number)
   grown = wood.grow(edit rng)
   Hunt(grown, secret.bury(Odds(grown), edit rng))
+}
+
+fn generator_after_growing(number: Int) -> random.Rng {
+  var rng = random.new(number)
+  _ = wood.grow(edit rng)
+  rng
 }
 
 // The same wood, truffles and dice, for someone who knows nothing of this hunt.

@@ -1,6 +1,7 @@
 import ./grid { at }
 import ./wood { Tree, plain_wood }
 import ./pig
+import ./soil { Soil }
 
 // The truffles are at B2, in loam, and at F7 and H7, in clay. Each is 10 cm down.
 pub fn plain_hunt(dice_seed: u32 = 1) -> Hunt {
@@ -52,6 +53,26 @@ test "the dice are fair" {
 
   // Each side is expected 880 times, give or take 29.
   expect counts.all(count => 780 <= count <= 980)
+}
+
+// A saved morning and a friend's link are both just a wood's number, so these may never change.
+test "a wood's number always gives the same trees, soils, winds, truffles and dice" {
+  expect [1, 7, 99_999].map(number => describe(Hunt.in_wood(number))) == [
+    "C6 E4 K4 B3 I6 G1 C1 G4 H8 E6, 19 44 25, west north east, F2:22 C4:4 E5:11, 13 3 19 4",
+    "C6 J2 I7 D8 K8 E6 C1 H1 A4 E2, 35 27 26, west north south-east, C2:6 B7:19 K7:5, 1 19 14 1",
+    "D8 D6 G6 J1 H3 A7 I5 K4 K8 K6, 36 21 31, north-west south north-east, F5:23 G5:1 A8:4, 18 8 6 7",
+  ]
+}
+
+fn describe(hunt: Hunt) -> Text {
+  (wood, secret) = (hunt.now.wood, hunt.secret)
+  [
+    wood.trees.map(tree => grid.name(tree.square)).join(" "),
+    Soil.all.map(kind => "{wood.soils.count(other => other == kind)}").join(" "),
+    wood.winds.map(wind => wind.label).join(" "),
+    secret.layout.squares().map(square => "{grid.name(square)}:{secret.depths[square]}").join(" "),
+    List.filled_by(4, square => "{secret.roll(square, square % 2)}").join(" "),
+  ].join(", ")
 }
 
 // This is Bayes' rule done the slow way, in floats, from nothing but what the hunter saw.

@@ -36,6 +36,7 @@ pub type Odds {
   }
 
   claim every guess in @guesses { guess.weight.dropped_bits <= @unit_bits }
+  claim @unit_bits <= 10 * @clues.size
   claim @unit_bits == 0 or any guess in @guesses { guess.weight.dropped_bits == @unit_bits }
 
 pub fn Odds.new(wood: Wood) -> Odds {
@@ -79,19 +80,39 @@ pub spec fn Odds.allows_square(self, square: Square) -> Bool {
   any guess in @guesses { guess.weight.kept > 0 and guess.layout.has(square) }
 }
 
-// Each layout is drawn by as many of the tickets below `total()` as it has weight.
-pub fn Odds.draw(self, ticket: Int) -> Layout {
-  require ticket >= 0
-  claim @allows(result)
+pub spec fn Odds.holder_of(self, ticket: Int) -> Layout? { holder(@guesses, ticket) }
 
+pub fn Odds.draw(self, ticket: Int) -> Layout {
+  proved require @clues.is_empty() and 0 <= ticket < @total()
+  claim @allows(result) and result == @holder_of(ticket)
+
+  prove every guess in @guesses { guess.weight.in_units(@unit_bits) == guess.weight.kept }
   var left = ticket
-  for guess in @guesses {
-    tickets = guess.weight.in_units(@unit_bits)
-    if left < tickets { return guess.layout }
-    left -= tickets
+  for done, guess in @guesses {
+    invariant 0 <= left == ticket - tickets_in(@guesses[..done])
+
+    if left < guess.weight.kept {
+      proof holder_is_at(@guesses, done, ticket)
+      return guess.layout
+    }
+
+    left -= guess.weight.kept
   }
 
   panic("the ticket isn't below the total")
+}
+
+// Each layout is drawn by just as many of the tickets as the trees give it weight.
+pub proof fn draws_follow_the_trees(odds: Odds, layout: Layout) {
+  require odds.clues.is_empty()
+  claim range_list(0, odds.total()).count(ticket => odds.holder_of(ticket) == layout)
+    == bayes.starting_weight(odds.wood, layout)
+
+  prove every guess in odds.guesses { guess.weight.in_units(odds.unit_bits) == guess.weight.kept }
+  prove odds.total() == tickets_in(odds.guesses)
+
+  tickets_held(odds.guesses, layout)
+  equal_weights(odds.guesses, layout, bayes.starting_weight(odds.wood, layout))
 }
 
 pub fn Odds.learn(edit self, clue: Clue) {

@@ -46,6 +46,12 @@ proof fn rounding_is_small(odds: Odds, square: Square, chance: Int) {
   excess_adds_up(odds.guesses, odds.unit_bits, odds.wood, odds.clues, square)
 
   // Unless the unit is 1, the heaviest weight alone has `least_kept` units.
+  prove every guess in odds.guesses { guess.weight.in_units(odds.unit_bits) <= total }
+  prove every guess in odds.guesses {
+    guess.weight.dropped_bits != odds.unit_bits
+      or guess.weight.in_units(odds.unit_bits) == guess.weight.kept
+  }
+
   prove odds.unit_bits == 0 or total >= least_kept
   prove (unit - 1) * least_kept <= total * unit
   scaling_keeps_order(odds.guesses.size, layout_count, unit - 1)
@@ -84,4 +90,48 @@ proof fn excess_adds_up(
   last = guesses.last() else return
   excess_adds_up(guesses[..guesses.size - 1], unit_bits, wood, clues, square)
   scaling_keeps_order(clues.size, most_clues, last.weight.amount())
+}
+
+// The tickets are dealt out in order, with a run of them for each layout.
+spec fn holder(guesses: [Guess], ticket: Int) -> Layout? {
+  last = try guesses.last()
+  earlier = guesses[..guesses.size - 1]
+  if ticket < tickets_in(earlier) { holder(earlier, ticket) } else { last.layout }
+}
+
+spec fn tickets_in(guesses: [Guess]) -> Int { guesses.sum(guess => guess.weight.kept) }
+
+proof fn holder_is_at(guesses: [Guess], at: Int, ticket: Int) {
+  require 0 <= at < guesses.size
+  require tickets_in(guesses[..at]) <= ticket < tickets_in(guesses[..at + 1])
+  claim holder(guesses, ticket) == guesses[at].layout
+
+  if at < guesses.size - 1 { holder_is_at(guesses[..guesses.size - 1], at, ticket) }
+}
+
+proof fn tickets_held(guesses: [Guess], layout: Layout) {
+  claim range_list(0, tickets_in(guesses)).count(ticket => holder(guesses, ticket) == layout)
+    == guesses.sum(guess => if guess.layout == layout { guess.weight.kept } else { 0 })
+
+  last = guesses.last() else return
+  earlier = guesses[..guesses.size - 1]
+  tickets_held(earlier, layout)
+  prove every n in 0..=tickets_in(earlier) {
+    range_list(0, n).count(ticket => holder(guesses, ticket) == layout)
+      == range_list(0, n).count(ticket => holder(earlier, ticket) == layout)
+  }
+
+  prove every n in tickets_in(earlier)..=tickets_in(guesses) {
+    range_list(0, n).count(ticket => holder(guesses, ticket) == layout)
+      == range_list(0, tickets_in(earlier)).count(ticket => holder(guesses, ticket) == layout)
+        + (if last.layout == layout { n - tickets_in(earlier) } else { 0 })
+  }
+}
+
+proof fn equal_weights(guesses: [Guess], layout: Layout, each: Int) {
+  require every guess in guesses { guess.layout != layout or guess.weight.kept == each }
+  claim guesses.sum(guess => if guess.layout == layout { guess.weight.kept } else { 0 })
+    == each * guesses.count(guess => guess.layout == layout)
+
+  if guesses.size > 0 { equal_weights(guesses[..guesses.size - 1], layout, each) }
 }

@@ -12,13 +12,24 @@ pub data Secret { layout: Layout, depths: List<TruffleDepth>, dice_seed: u32 }
 
 // The truffles are drawn from the very odds that the hunters start with.
 pub fn bury(odds: Odds, edit rng: Rng) -> Secret {
-  claim odds.allows(result.layout)
+  proved require odds.clues.is_empty()
+  claim odds.allows(result.layout) and result.is_drawn_from(odds, old rng)
 
   Secret {
     layout: odds.draw(rng.below(odds.total())),
     depths: List.filled_by(square_count, _ => soil.depth_for(rng.below(soil.lot_count))),
     dice_seed: u32.wrap(rng.next()),
   }
+}
+
+// The layout holds a ticket that the generator picked evenly from all of them.
+pub spec fn Secret.is_drawn_from(self, odds: Odds, rng: Rng) -> Bool {
+  @layout == odds.holder_of(next_below(rng, odds.total()))
+}
+
+fn next_below(rng: Rng, limit: Int) -> Int {
+  var spare = copy rng
+  spare.below(limit)
 }
 
 // Each square has its own run of rolls, so two hunters who sniff in the same places are equally

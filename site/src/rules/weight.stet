@@ -32,6 +32,7 @@ pub fn Weight.multiply(edit self, factor: Factor) {
   // It rounds up, so only a factor of zero gives zero.
   claim @is_near(old @amount() * factor, 1)
   claim (@kept > 0) == (old @kept > 0 and factor > 0)
+  claim @dropped_bits <= old @dropped_bits + 10
 
   product = @kept * factor
   if product == 0 {
