@@ -1,4 +1,8 @@
 // The Pig's Best Guess, a game of sniffing and digging for truffles on a map of shifting odds.
+
+// No index, sum or conversion anywhere in the page may be left to fail as it runs.
+must only panic explicitly
+
 import site
 import widgets/dialog
 import widgets/toasts

@@ -17,7 +17,7 @@ pub type Motion {
   pub readonly seconds: F64 = 0.0,
   pub readonly seconds_since_turn: F64 = 60.0,
   turn_count: Int,
-}
+} where chances.size == grid.square_count
 
 // Starts with everything at rest where it belongs.
 pub fn Motion.new(record: Record, destination: Square) -> Motion {

@@ -17,6 +17,9 @@ pub data Visit {
 }
 
 pub fn Visit.replay(self) -> Hunt {
+  claim never panics
+  claim terminates
+
   var hunt = Hunt.in_wood(@wood)
   for move in @moves { _ = hunt.play(move) }
   if @verdict is not none { hunt.go_home() }

@@ -24,7 +24,11 @@ pub fn square_at(x: Int, y: Int) -> Square? {
   y * columns + x
 }
 
-pub fn column_letter(x: Int) -> Text { "{Char(u8(65 + x))}" }
+pub fn column_letter(x: Int) -> Text {
+  require 0 <= x < columns
+
+  "{Char(u8(65 + x))}"
+}
 
 // A square is named as on a street map, so the north-west corner is A1.
 pub fn name(square: Square) -> Text { "{column_letter(column(square))}{row(square) + 1}" }

@@ -13,7 +13,7 @@ import ./wood { Wood, morning_minutes }
 part hunt_spec
 
 // A move that's been made.
-pub data Turn { before: Situation, move: Move, outcome: Outcome }
+pub data Turn { before: Situation, move: Move, outcome: Outcome } where before.admits(move, outcome)
 
 pub fn Turn.minutes(self) -> Int { @before.minutes_taken(@move, @outcome) }
 
@@ -76,6 +76,8 @@ pub fn Hunt.new(take wood: Wood, take secret: Secret) -> Hunt {
 
 // The same number always gives the same wood, truffles and dice.
 pub fn Hunt.in_wood(number: Int) -> Hunt {
+  claim never panics
+  claim terminates
   claim result.turns.is_empty() and not result.has_gone_home
   claim result.secret.is_drawn_from(result.odds, generator_after_growing(number))
 
@@ -93,7 +95,7 @@ fn generator_after_growing(number: Int) -> random.Rng {
 // The same wood, truffles and dice, for someone who knows nothing of this hunt.
 pub fn Hunt.afresh(self) -> Hunt {
   claim identical(result.secret, @secret) and identical(result.now.wood, @now.wood)
-  claim result.turns.is_empty() and result.now.minute == 0
+  claim result.turns.is_empty() and result.now.minute == 0 and not result.has_gone_home
 
   Hunt(@now.wood, @secret)
 }
@@ -111,6 +113,8 @@ pub fn Hunt.truffles(self) -> Layout? {
 
 // Returns none, and changes nothing, if the move can't be made.
 pub fn Hunt.play(edit self, move: Move) -> Outcome? {
+  claim never panics
+  claim terminates
   claim (result is none) == (old @has_gone_home or not old @now.allows(move))
   claim if result is none { identical(self, old self) }
   claim identical(@secret, old @secret) and identical(@now.wood, old @now.wood)
@@ -136,7 +140,12 @@ pub fn Hunt.play(edit self, move: Move) -> Outcome? {
   if @has_gone_home or not @now.allows(move) { return none }
   outcome = @outcome_of(move)
   @turns.push(Turn { before: @now, move, outcome })
-  @odds.learn(@now.clue_from(move.square(), outcome))
+  clue = @now.clue_from(move.square(), outcome)
+  prove if is_uncertain(outcome) {
+    every layout: Layout { clue.likelihood(layout) > 0 }
+  }
+
+  @odds.learn(clue)
   @now.advance(move, outcome, @odds.chances())
   outcome
 }

@@ -4,12 +4,15 @@ import ./bayes
 import ./clue { Clue, Layout }
 import ./grid { Square, square_count }
 import ./weight { Weight, least_kept }
-import ./wood { Wood }
+import ./wood { Wood, gate }
 
 part odds_proofs
 
 // A chance is a whole number of millionths.
 pub const certain = 1_000_000
+
+// Rounding is only bounded for this many clues, which is far more than a morning has room for.
+pub const most_clues = 1000
 
 data Guess { layout: Layout, weight: Weight }
 
@@ -28,7 +31,7 @@ pub type Odds {
   claim every layout: Layout {
     @guesses.count(guess => guess.layout == layout) == min(bayes.starting_weight(@wood, layout), 1)
   }
-  claim @guesses.size <= layout_count
+  claim @guesses.size <= layout_count and @clues.size <= most_clues
 
   // Its weight is the one that Bayes' rule gives, but for one rounding for each clue.
   claim every guess in @guesses {
@@ -41,6 +44,11 @@ pub type Odds {
 
 pub fn Odds.new(wood: Wood) -> Odds {
   claim identical(result.wood, wood) and result.clues.is_empty()
+  claim every layout: Layout {
+    result.allows(layout) == (bayes.starting_weight(wood, layout) > 0)
+  }
+
+  claim result.total() > 0
 
   richness = grid.all_squares().map(square => wood.richness(square))
   var guesses = List<Guess>()
@@ -64,6 +72,7 @@ pub fn Odds.new(wood: Wood) -> Odds {
     }
   }
 
+  prove bayes.starting_weight(wood, Layout { first: gate - 1, second: gate, third: gate + 1 }) > 0
   Odds { guesses, wood: proof_only(wood) }
 }
 
@@ -116,6 +125,7 @@ pub proof fn draws_follow_the_trees(odds: Odds, layout: Layout) {
 }
 
 pub fn Odds.learn(edit self, clue: Clue) {
+  proved require @clues.size < most_clues
   claim identical(@wood, old @wood) and identical(@clues, old @clues + [clue])
 
   // Every weight is multiplied by the clue's likelihood, and rounded up by a hair at most.
@@ -128,6 +138,10 @@ pub fn Odds.learn(edit self, clue: Clue) {
   // However unlikely a layout gets, only a clue that contradicts it rules it out.
   claim every layout: Layout {
     @allows(layout) == (old @allows(layout) and clue.likelihood(layout) > 0)
+  }
+
+  claim if every layout: Layout { clue.likelihood(layout) > 0 } {
+    every square: Square { @allows_square(square) == old @allows_square(square) }
   }
 
   var unit_bits: Size = 0
@@ -153,11 +167,10 @@ pub fn Odds.learn(edit self, clue: Clue) {
   @clues = proof_only(@clues + [clue])
 }
 
-// Rounding is only bounded for this many clues, which is far more than a morning has room for.
-pub const most_clues = 1000
-
 // For each square, the chance that a truffle grew there.
 pub fn Odds.chances(self) -> List<Size> {
+  proved require any layout: Layout { @allows(layout) }
+  claim never panics
   claim result.size == square_count
   claim every square: Square { (result[square] > 0) == @allows_square(square) }
 
@@ -166,7 +179,7 @@ pub fn Odds.chances(self) -> List<Size> {
     result[square] < certain or every layout: Layout { layout.has(square) or not @allows(layout) }
   }
 
-  claim if @clues.size <= most_clues { bayes.agrees(@wood, @clues, @layouts(), result) }
+  claim bayes.agrees(@wood, @clues, @layouts(), result)
 
   // Each is within a millionth of that square's share of the weight.
   claim every square: Square {
@@ -193,11 +206,16 @@ pub fn Odds.chances(self) -> List<Size> {
     total += units
   }
 
+  prove total == @total() and total > 0
   chances = weights.map(weight => millionths(weight, total))
   prove every square: Square {
-    if @clues.size <= most_clues {
-      bayes.is_share(@wood, @clues, @layouts(), square, chances[square])
-    }
+    chances[square] <= certain
+      and (chances[square] * total - weights[square] * certain).abs() <= total
+  }
+
+  prove every square: Square { weights[square] == units_on(@guesses, @unit_bits, square) }
+  prove every square: Square {
+    bayes.is_share(@wood, @clues, @layouts(), square, chances[square])
   } by {
     rounding_is_small(self, square, chances[square])
   }

@@ -36,7 +36,7 @@ proof fn rounding_is_small(odds: Odds, square: Square, chance: Int) {
   spec total = odds.total()
   spec part = units_on(odds.guesses, odds.unit_bits, square)
 
-  require odds.clues.size <= most_clues and total > 0
+  require total > 0
   require 0 <= chance <= certain and (chance * total - part * certain).abs() <= total
 
   claim bayes.is_share(odds.wood, odds.clues, odds.layouts(), square, chance)

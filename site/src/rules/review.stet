@@ -75,9 +75,11 @@ pub fn verdict(mine: Score, theirs: Score) -> Verdict {
   if (mine.truffles, theirs.last_find) > (theirs.truffles, mine.last_find) { :won } else { :lost }
 }
 
+pub type Rating = Int where 0 <= it <= 100
+
 // What the rival would have done in the player's boots, and what the player's move was worth to
 // him, as a percentage of that.
-pub data Opinion { turn: Turn, advice: Move, rating: Int }
+pub data Opinion { turn: Turn, advice: Move, rating: Rating }
 
 pub fn judge(turn: Turn) -> Opinion {
   advice = rival.choose(turn.before) else panic("a move was made where none was open")
@@ -90,9 +92,19 @@ pub data Review { truffles: Layout, player: Record, rival: Record, opinions: Lis
 
 // Returns none while the player's morning is still going.
 pub fn Review.of(player: Hunt) -> Review? {
+  claim never panics
+  claim terminates
+  claim (result is none) == not player.is_over()
+
   truffles = try player.truffles()
   var his = player.afresh()
-  while rival.choose(his.now) is some(move) { _ = his.play(move) }
+  while rival.choose(his.now) is some(move) {
+    invariant not his.has_gone_home
+    decreases his.now.minutes_left()
+
+    _ = his.play(move)
+  }
+
   opinions = player.turns.map(turn => judge(turn))
   Review { truffles, player: Record.of(player), rival: Record.of(his), opinions }
 }
@@ -105,6 +117,6 @@ pub fn Review.instinct(self) -> Int? {
   (@opinions.sum(opinion => opinion.rating) + @opinions.size / 2) / @opinions.size
 }
 
-pub fn Review.slip_count(self, slip: Slip) -> Int {
+pub fn Review.slip_count(self, slip: Slip) -> Size {
   @player.turns.count(turn => slip_in(turn, @truffles) == slip)
 }

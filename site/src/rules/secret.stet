@@ -12,7 +12,7 @@ pub data Secret { layout: Layout, depths: List<TruffleDepth>, dice_seed: u32 }
 
 // The truffles are drawn from the very odds that the hunters start with.
 pub fn bury(odds: Odds, edit rng: Rng) -> Secret {
-  proved require odds.clues.is_empty()
+  proved require odds.clues.is_empty() and odds.total() > 0
   claim odds.allows(result.layout) and result.is_drawn_from(odds, old rng)
 
   Secret {
@@ -24,10 +24,12 @@ pub fn bury(odds: Odds, edit rng: Rng) -> Secret {
 
 // The layout holds a ticket that the generator picked evenly from all of them.
 pub spec fn Secret.is_drawn_from(self, odds: Odds, rng: Rng) -> Bool {
-  @layout == odds.holder_of(next_below(rng, odds.total()))
+  odds.total() > 0 and @layout == odds.holder_of(next_below(rng, odds.total()))
 }
 
 fn next_below(rng: Rng, limit: Int) -> Int {
+  require limit > 0
+
   var spare = copy rng
   spare.below(limit)
 }

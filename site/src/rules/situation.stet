@@ -76,12 +76,14 @@ pub fn Situation.depth_after(self, square: Square, minutes: DigMinutes) -> Depth
   @wood.soils[square].depth_after(@holes[square], minutes)
 }
 
-pub fn Situation.minutes_to_bottom(self, square: Square) -> Int {
+pub fn Situation.minutes_to_bottom(self, square: Square) -> Size {
   @wood.soils[square].minutes_between(@holes[square], soil.bottom)
 }
 
-// The chance that this dig would reach a truffle, if the square has one.
+// The chance that this dig would reach a truffle, if the square has one. A hole that's already at
+// the bottom has no more soil to reach.
 pub fn Situation.chance_to_reach(self, square: Square, minutes: DigMinutes) -> F64 {
+  if @holes[square] == soil.bottom { return 0.0 }
   soil.chance_to_reach(@holes[square], @depth_after(square, minutes))
 }
 
@@ -127,8 +129,18 @@ pub fn Situation.has_a_move(self) -> Bool {
   @allows(:sniff(@pig_at))
 }
 
+// Whether the move is open, and any truffle that it finds is in the soil that it digs.
+pub fn Situation.admits(self, move: Move, outcome: Outcome) -> Bool {
+  :truffle(depth) = outcome else return @allows(move)
+  :dig(square, minutes) = move else return false
+  @allows(move) and @holes[square] < depth <= @depth_after(square, minutes)
+}
+
 // A dig that strikes a truffle stops there.
 pub fn Situation.minutes_taken(self, move: Move, outcome: Outcome) -> Int {
+  require @admits(move, outcome)
+  claim 1 <= result <= @cost(move)
+
   :truffle(depth) = outcome else return @cost(move)
   square = move.square()
   @cost(:dig(square, @wood.soils[square].minutes_between(@holes[square], depth)))
@@ -143,6 +155,8 @@ pub fn Situation.clue_from(self, square: Square, outcome: Outcome) -> Clue {
 }
 
 pub fn Situation.advance(edit self, move: Move, outcome: Outcome, take chances: List<Size>) {
+  require @admits(move, outcome) and chances.size == square_count
+
   square = move.square()
   @minute += @minutes_taken(move, outcome)
   @pig_at = square

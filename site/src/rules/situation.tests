@@ -53,3 +53,9 @@ test "a truffle that's been found has no scent and no odds" {
   expect now.best_bets()[..2] == [at("B2"), at("A1")]
   expect now.chance(at("F7")) == 0.0
 }
+
+test "a hole that's at the bottom has nothing more to find" {
+  var now = plain_situation()
+  now.holes[at("B1")] = 30
+  expect now.chance_to_find(at("B1"), 1) == 0.0
+}

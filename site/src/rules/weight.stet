@@ -29,6 +29,8 @@ pub fn Weight.new(amount: Kept) -> Weight {
 }
 
 pub fn Weight.multiply(edit self, factor: Factor) {
+  proved require @dropped_bits <= 1_000_000
+
   // It rounds up, so only a factor of zero gives zero.
   claim @is_near(old @amount() * factor, 1)
   claim (@kept > 0) == (old @kept > 0 and factor > 0)

@@ -20,6 +20,8 @@ const faint_reach = 13
 
 // Turns the wind clockwise by eighths of a circle.
 pub fn Wind.veered(self, eighths: Int) -> Wind {
+  require -8 <= eighths <= 8
+
   Wind.all[(Int(self) + eighths).floor_mod(Wind.all.size)]
 }
 

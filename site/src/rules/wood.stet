@@ -28,8 +28,12 @@ pub const spell_minutes = morning_minutes / spell_count
 // Both hunters start here, in the middle of the southern edge.
 pub const gate: Square = square_count - 1 - grid.columns / 2
 
+// No tree blocks the gate, so there's always room for the truffles.
 pub data Wood { trees: List<Tree>, soils: List<Soil>, winds: List<Wind> }
-  where trees.size <= planting.size and soils.size == square_count and winds.size == spell_count
+  where trees.size <= planting.size
+    and trees.all(tree => grid.steps_between(tree.square, gate) > 1)
+    and soils.size == square_count
+    and winds.size == spell_count
 
 pub fn Wood.tree_at(self, square: Square) -> Species? {
   @trees.first_where(tree => tree.square == square)?.species
@@ -80,9 +84,16 @@ pub fn grow(edit rng: Rng) -> Wood {
 // No two trees touch, and none blocks the gate. Each tree and the gate take at most nine squares
 // out of the running, so a wood that's very unlucky may be one tree short.
 fn plant_trees(edit rng: Rng) -> List<Tree> {
+  claim result.size <= planting.size
+  claim result.all(tree => grid.steps_between(tree.square, gate) > 1)
+
   var trees = List<Tree>()
   var free = grid.all_squares().filter(square => grid.steps_between(square, gate) > 1)
-  for species in planting {
+  for planted, species in planting {
+    invariant trees.size == planted
+    invariant every other in free { grid.steps_between(other, gate) > 1 }
+    invariant trees.all(tree => grid.steps_between(tree.square, gate) > 1)
+
     square = rng.choice(free) else break
     trees.push(Tree { species, square })
     free.retain(other => grid.steps_between(other, square) > 1)
@@ -93,6 +104,8 @@ fn plant_trees(edit rng: Rng) -> List<Tree> {
 
 // Each square takes the soil of the patch whose center is nearest.
 fn spread_soils(edit rng: Rng) -> List<Soil> {
+  claim result.size == square_count
+
   centers = rng.sample(grid.all_squares(), patches.size)
   grid.all_squares().map(square => {
     distances = centers.map(center => grid.distance_squared(center, square))
@@ -103,6 +116,8 @@ fn spread_soils(edit rng: Rng) -> List<Soil> {
 
 // The wind keeps turning one way, by enough to give a fresh bearing on the same ground.
 fn forecast(edit rng: Rng) -> List<Wind> {
+  claim result.size == spell_count
+
   turn = if rng.chance(0.5) { 1 } else { -1 }
   var wind = Wind.north.veered(rng.between(-2, 2))
   var winds = List<Wind>()

@@ -111,11 +111,15 @@ fn move_row(number: Int, opinion: Opinion, truffles: Layout) -> MoveRow {
   }
 }
 
-pub view Opinions(review: Review) {
-  live rows = List.filled_by(
+fn move_rows(review: Review) -> List<MoveRow> {
+  List.filled_by(
     review.opinions.size,
     number => move_row(number, review.opinions[number], review.truffles),
   )
+}
+
+pub view Opinions(review: Review) {
+  live rows = move_rows(review)
   live columns = [
     data_table.column("time", "Time"),
     data_table.column("move", "Your move", sortable: false),
@@ -134,7 +138,10 @@ pub view Opinions(review: Review) {
       view cell(row, field) {
         match field {
           "result" => <span>
-            <OutcomeLabel turn={review.opinions[row.number].turn}/>" {row.result}"
+            if review.opinions.get(row.number) is some(opinion) {
+              <OutcomeLabel turn={opinion.turn}/>
+            }
+            " {row.result}"
           </span>
           "rating" => <span class="rating">
             <meter aria-hidden="true" max="100" value={row.rating}></meter>"{row.rating}"
