@@ -94,19 +94,33 @@ fn generator_after_growing(number: Int) -> random.Rng {
 
 // The same wood, truffles and dice, for someone who knows nothing of this hunt.
 pub fn Hunt.afresh(self) -> Hunt {
-  claim identical(result.secret, @secret) and identical(result.now.wood, @now.wood)
-  claim result.turns.is_empty() and result.now.minute == 0 and not result.has_gone_home
+  claim never panics
+  claim result.has_the_truffles_of(self) and result.turns.is_empty() and not result.has_gone_home
+  claim result.now.minute == 0
+
+  // Nothing that this hunter did or learned is carried over.
+  claim identical(result, Hunt(@now.wood, @secret))
 
   Hunt(@now.wood, @secret)
 }
 
+// Whether two hunts have the same wood, truffles and dice.
+pub spec fn Hunt.has_the_truffles_of(self, other: Hunt) -> Bool {
+  identical(@now.wood, other.now.wood) and identical(@secret, other.secret)
+}
+
 pub fn Hunt.is_over(self) -> Bool { @has_gone_home or not @now.has_a_move() }
 
-pub fn Hunt.go_home(edit self) { @has_gone_home = true }
+pub fn Hunt.go_home(edit self) {
+  claim identical(self, Hunt { ..old self, has_gone_home: true })
+
+  @has_gone_home = true
+}
 
 // Gives none until the morning is over.
 pub fn Hunt.truffles(self) -> Layout? {
   claim (result is none) == not @is_over()
+  claim if result is some(layout) { layout == @secret.layout }
 
   if @is_over() { @secret.layout } else { none }
 }
@@ -194,6 +208,12 @@ pub proof fn a_move_gives_away_only_its_outcome(one: Hunt, other: Hunt, move: Mo
   claim if after(one, move) returns a {
     if after(other, move) returns b { look_alike(a, b) }
   }
+}
+
+// So a fresh hunt is the same however the first hunter spent their morning.
+pub proof fn a_fresh_hunt_forgets(one: Hunt, other: Hunt) {
+  require one.has_the_truffles_of(other)
+  claim identical(one.afresh(), other.afresh())
 }
 
 spec fn look_alike(a: Hunt, b: Hunt) -> Bool {

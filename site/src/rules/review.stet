@@ -9,7 +9,11 @@ import ./situation { Move, Situation }
 // What one hunter did with their morning.
 pub data Record { turns: List<Turn>, end: Situation }
 
-pub fn Record.of(hunt: Hunt) -> Record { Record { turns: hunt.turns, end: hunt.now } }
+pub fn Record.of(hunt: Hunt) -> Record {
+  claim identical(result.turns, hunt.turns) and identical(result.end, hunt.now)
+
+  Record { turns: hunt.turns, end: hunt.now }
+}
 
 // The turns that were complete by this minute, and what was known then.
 pub fn Record.until(self, minute: Int) -> Record {
@@ -82,6 +86,8 @@ pub type Rating = Int where 0 <= it <= 100
 pub data Opinion { turn: Turn, advice: Move, rating: Rating }
 
 pub fn judge(turn: Turn) -> Opinion {
+  claim identical(result.turn, turn) and result.advice == rival.choose(turn.before)
+
   advice = rival.choose(turn.before) else panic("a move was made where none was open")
   best = rival.worth(turn.before, advice)
   share = if best > 0.0 { rival.worth(turn.before, turn.move) / best } else { 1.0 }
@@ -95,18 +101,50 @@ pub fn Review.of(player: Hunt) -> Review? {
   claim never panics
   claim terminates
   claim (result is none) == not player.is_over()
+  claim if result is some(review) {
+    review.truffles == player.truffles()
+      and identical(review.player, Record { turns: player.turns, end: player.now })
+      and identical(review.rival, Record.of(rivals_hunt(player.afresh())))
+  }
+
+  // Each of the player's moves is set beside what the rival would choose, knowing only as much.
+  claim if result is some(review) {
+    review.opinions.size == player.turns.size and every i, opinion in review.opinions {
+      identical(opinion.turn, player.turns[i])
+        and opinion.advice == rival.choose(player.turns[i].before)
+    }
+  }
 
   truffles = try player.truffles()
-  var his = player.afresh()
+  his = rivals_hunt(player.afresh())
+  opinions = player.turns.map(turn => judge(turn))
+  Review { truffles, player: Record.of(player), rival: Record.of(his), opinions }
+}
+
+// The rival's whole morning. A Hunt's own claims say that each turn's `before` is what he knew
+// then, with the chances that his own clues gave him.
+fn rivals_hunt(take his: Hunt) -> Hunt {
+  proved require his.turns.is_empty() and not his.has_gone_home
+  claim result.has_the_truffles_of(old his) and not result.now.has_a_move()
+  claim every turn in result.turns { turn.move == rival.choose(turn.before) }
+
   while rival.choose(his.now) is some(move) {
-    invariant not his.has_gone_home
+    invariant his.has_the_truffles_of(old his) and not his.has_gone_home
+    invariant every turn in his.turns { turn.move == rival.choose(turn.before) }
     decreases his.now.minutes_left()
 
     _ = his.play(move)
   }
 
-  opinions = player.turns.map(turn => judge(turn))
-  Review { truffles, player: Record.of(player), rival: Record.of(his), opinions }
+  his
+}
+
+// Whatever two players did in one wood, the rival's morning there is the same.
+pub proof fn the_rival_learns_nothing_from_the_player(one: Hunt, other: Hunt) {
+  require one.has_the_truffles_of(other)
+  claim if Review.of(one) is some(a) and Review.of(other) is some(b) { identical(a.rival, b.rival) }
+
+  hunt.a_fresh_hunt_forgets(one, other)
 }
 
 pub fn Review.verdict(self) -> Verdict { verdict(@player.score(), @rival.score()) }

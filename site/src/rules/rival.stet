@@ -17,17 +17,34 @@ pub fn choose(now: Situation) -> Move? {
   claim (result is none) == not now.has_a_move()
   claim if result is some(move) { now.allows(move) }
 
+  // No open move is worth more to him.
+  claim if result is some(move) {
+    every other: Move {
+      if now.allows(other) {
+        worth(now, other).ordered_bits() <= worth(now, move).ordered_bits()
+      }
+    }
+  }
+
   open_moves(now).max_by(move => worth(now, move).ordered_bits())
 }
 
 fn open_moves(now: Situation) -> List<Move> {
+  claim every move: Move { result.has(move) == now.allows(move) }
+
   sniffs = List.filled_by(square_count, square => Move.sniff(square))
   var digs = List<Move>()
   for square in 0..square_count {
+    invariant every move: Move {
+      if move is :dig(at, minutes) and at < square and minutes <= now.minutes_to_bottom(at) {
+        digs.has(move)
+      }
+    }
+
     for minutes in 1..=now.minutes_to_bottom(square) { digs.push(:dig(square, minutes)) }
   }
 
-  prove sniffs[now.pig_at] == :sniff(now.pig_at)
+  prove every square: Square { sniffs[square] == :sniff(square) }
   (sniffs + digs).filter(move => now.allows(move))
 }
 
