@@ -13,6 +13,7 @@ pub fn clock_time(minute: Int) -> Text { "{first_hour + minute / 60}:{(minute % 
 // Rounding never makes a doubtful thing look impossible or certain.
 pub fn percent(chance: F64) -> Text {
   claim (result == "0%") == (chance <= 0.0)
+  claim (result == "100%") == (chance >= 1.0)
 
   if chance <= 0.0 { return "0%" }
   if chance >= 1.0 { return "100%" }

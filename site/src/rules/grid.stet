@@ -46,5 +46,10 @@ pub fn walk_minutes(from: Square, to: Square) -> Int {
   claim 0 <= result < columns
   claim (result == 0) == (from == to)
 
+  // It takes a minute for every two squares, along whichever way is longer.
+  spec across = (from % columns - to % columns).abs()
+  spec down = (from / columns - to / columns).abs()
+  claim 2 * result - 1 <= max(across, down) <= 2 * result
+
   steps_between(from, to).ceil_div(squares_a_minute)
 }

@@ -33,6 +33,16 @@ pub fn Record.sniffs_over(self, square: Square) -> List<(Reaction, Scent)> {
 pub data Score { truffles: Int, last_find: Int }
 
 pub fn Record.score(self) -> Score {
+  claim result.truffles == @end.found.size
+
+  // A basket was filled when the last dig that found a truffle ended.
+  claim if every turn in @turns { turn.outcome is not :truffle(_) } { result.last_find == 0 }
+  claim every i, turn in @turns {
+    is_last_find = turn.outcome is :truffle(_)
+      and every later in i + 1..@turns.size { @turns[later].outcome is not :truffle(_) }
+    if is_last_find { result.last_find == turn.end_minute() }
+  }
+
   last_find = @turns.last_where(turn => turn.outcome is :truffle(_))?.end_minute() else 0
   Score { truffles: @end.found.size, last_find }
 }
@@ -147,7 +157,13 @@ pub proof fn the_rival_learns_nothing_from_the_player(one: Hunt, other: Hunt) {
   hunt.a_fresh_hunt_forgets(one, other)
 }
 
-pub fn Review.verdict(self) -> Verdict { verdict(@player.score(), @rival.score()) }
+pub fn Review.verdict(self) -> Verdict {
+  claim result == verdict(@player.score(), @rival.score())
+  claim if @player.end.found.size > @rival.end.found.size { result == :won }
+  claim if @player.end.found.size < @rival.end.found.size { result == :lost }
+
+  verdict(@player.score(), @rival.score())
+}
 
 // The average rating of the player's moves, or none if they made none.
 pub fn Review.instinct(self) -> Int? {

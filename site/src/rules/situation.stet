@@ -3,7 +3,7 @@
 import ./clue { Clue, Fan, truffle_count }
 import ./grid { Square, square_count }
 import ./odds { certain }
-import ./pig { Reaction }
+import ./pig { Reaction, Scent }
 import ./soil { Depth }
 import ./wind { Wind }
 import ./wood { Wood, morning_minutes }
@@ -47,10 +47,18 @@ pub data Situation {
 pub fn Situation.minutes_left(self) -> Int { morning_minutes - @minute }
 
 // A sniff uses the wind that was blowing when it was chosen, so its fan is the one that was shown.
-pub fn Situation.wind(self) -> Wind { @wood.wind_at(@minute) }
+pub fn Situation.wind(self) -> Wind {
+  claim result == @wood.winds[if @minute < 40 { 0 } else if @minute < 80 { 1 } else { 2 }]
+
+  @wood.wind_at(@minute)
+}
 
 // A truffle that's in the basket has no scent.
 pub fn Situation.fan(self, nose: Square) -> Fan {
+  claim every square: Square {
+    result[square] == if @found.has(square) { Scent.nothing } else { @wind().carries(square, nose) }
+  }
+
   wind = @wind()
   List.filled_by(square_count, square => {
     if @found.has(square) { :nothing } else { wind.carries(square, nose) }
@@ -59,6 +67,10 @@ pub fn Situation.fan(self, nose: Square) -> Fan {
 
 // The chance that a truffle is still buried in this square.
 pub fn Situation.chance(self, square: Square) -> F64 {
+  // The float that the page shows is zero or one only where the millionths are.
+  claim (result <= 0.0) == (@found.has(square) or @chances[square] == 0)
+  claim if result >= 1.0 { @chances[square] >= certain }
+
   if @found.has(square) { 0.0 } else { F64(@chances[square]) / F64(certain) }
 }
 
@@ -93,6 +105,11 @@ pub fn Situation.chance_to_find(self, square: Square, minutes: DigMinutes) -> F6
 
 // This is the most that a move can take.
 pub fn Situation.cost(self, move: Move) -> Int {
+  claim match move {
+    :sniff(square) => result == grid.walk_minutes(@pig_at, square) + 3
+    :dig(square, minutes) => result == grid.walk_minutes(@pig_at, square) + 2 + minutes
+  }
+
   grid.walk_minutes(@pig_at, move.square()) + move.work_minutes()
 }
 
@@ -109,7 +126,21 @@ pub fn Situation.refusal(self, move: Move) -> Refusal? {
   if @cost(move) > @minutes_left() { :too_late } else { none }
 }
 
-pub fn Situation.allows(self, move: Move) -> Bool { @refusal(move) is none }
+pub fn Situation.allows(self, move: Move) -> Bool {
+  // Any move is open that fits in the morning, unless the basket is full. A dig also needs open
+  // ground, and soil that's left for its last minute.
+  spec fits = @found.size < 3 and @minute + @cost(move) <= 120
+  claim match move {
+    :sniff(_) => result == fits
+    :dig(square, minutes) => result
+      == (fits
+        and @is_open(square)
+        and @depth_after(square, minutes)
+          > @wood.soils[square].depth_after(@holes[square], minutes - 1))
+  }
+
+  @refusal(move) is none
+}
 
 // The longest dig that the soil and the clock leave room for, or none if there's no digging there.
 pub fn Situation.longest_dig(self, square: Square) -> DigMinutes? {
@@ -140,6 +171,14 @@ pub fn Situation.admits(self, move: Move, outcome: Outcome) -> Bool {
 pub fn Situation.minutes_taken(self, move: Move, outcome: Outcome) -> Int {
   require @admits(move, outcome)
   claim 1 <= result <= @cost(move)
+  claim outcome is :truffle(_) or result == @cost(move)
+
+  // It's charged until the end of the minute in which the spade gets there.
+  claim if outcome is :truffle(lies_at) {
+    digging = result - grid.walk_minutes(@pig_at, move.square()) - 2
+    speed = @wood.soils[move.square()].centimeters_a_minute
+    (digging - 1) * speed < lies_at - @holes[move.square()] <= digging * speed
+  }
 
   :truffle(depth) = outcome else return @cost(move)
   square = move.square()

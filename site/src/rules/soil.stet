@@ -45,6 +45,10 @@ pub fn Soil.minutes_between(self, from: Depth, to: Depth) -> Int {
   (to - from).ceil_div(@centimeters_a_minute)
 }
 
+claim Soil.loam.minutes_between(0, bottom) == 5
+claim Soil.clay.minutes_between(0, bottom) == 10
+claim Soil.stony.minutes_between(0, bottom) == 15
+
 // The chance that deepening a hole finds its truffle, if it has one.
 pub fn chance_to_reach(from: Depth, to: Depth) -> F64 {
   require from < to

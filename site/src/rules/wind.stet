@@ -33,6 +33,13 @@ pub fn Wind.carries(self, source: Square, nose: Square) -> Scent {
     (grid.column(source) - grid.column(nose)) * @x + (grid.row(source) - grid.row(nose)) * @y > 0
   }
 
+  // Straight upwind, a scent is strong from her own square and the next, and faint from the third.
+  spec east = grid.column(source) - grid.column(nose)
+  spec south = grid.row(source) - grid.row(nose)
+  claim if source == nose or (east == @x and south == @y) { result == :strong }
+  claim if east == 2 * @x and south == 2 * @y { result == :faint }
+  claim if grid.steps_between(source, nose) > 3 { result == :nothing }
+
   x = grid.column(source) - grid.column(nose)
   y = grid.row(source) - grid.row(nose)
   upwind = x * @x + y * @y
