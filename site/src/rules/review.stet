@@ -158,9 +158,12 @@ pub proof fn the_rival_learns_nothing_from_the_player(one: Hunt, other: Hunt) {
 }
 
 pub fn Review.verdict(self) -> Verdict {
-  claim result == verdict(@player.score(), @rival.score())
   claim if @player.end.found.size > @rival.end.found.size { result == :won }
   claim if @player.end.found.size < @rival.end.found.size { result == :lost }
+  claim if @player.end.found.size == @rival.end.found.size {
+    (result == :won) == (@player.score().last_find < @rival.score().last_find)
+      and (result == :lost) == (@player.score().last_find > @rival.score().last_find)
+  }
 
   verdict(@player.score(), @rival.score())
 }
