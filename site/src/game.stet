@@ -67,8 +67,8 @@ pub action make(move: Move) {
   @doing = none
   outcome = @hunt.play(move) else return
   @visit.moves.push(move)
-  save()
   sound.play(outcome)
+  save()
 }
 
 fn call_off_move() {
@@ -99,7 +99,9 @@ fn open(take visit: Visit) {
   @visit = visit
 }
 
+// A tab that was frozen may not have heard what another did in this wood. Then it catches up
+// instead.
 fn save() {
   latest = @visit
-  @saved.change(it => it.write(latest))
+  if not @saved.change(it => it.write(latest)) { follow_other_tab() }
 }

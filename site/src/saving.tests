@@ -1,5 +1,5 @@
 // Page tests of reloads, links and other tabs.
-import test_tabs { css, wait }
+import test_tabs { BrowserTab, css, wait }
 import ./player { dig, go_home, open_wood, pick, sniff, text }
 
 with test_tabs
@@ -70,6 +70,34 @@ test "two tabs in one wood share its morning, even if both move at once" {
   for tab in [one, other] {
     expect text(tab, ".clock b, .notebook b") == "6:06 | Truffle!"
   }
+}
+
+// Saves what another tab did in wood 7, without this one hearing of it, as when it has been frozen.
+fn miss_a_save(tab: BrowserTab, verdict: Str) {
+  visit = `{"wood":7,"moves":[{"dig":[76,1]}],"saw_odds":true,"verdict":`
+  tab.store(:local, "diary", `{"visits":[` + visit + verdict + "}]}", is_heard: false)
+}
+
+test "a tab that has fallen behind can't reopen a finished morning, or change its verdict" {
+  set_time_limit(120s)
+  tab = open_wood()
+  miss_a_save(tab, `"lost"`)
+  if each(false, true) { go_home(tab) } else { sniff(tab, "F8") }
+  if each(false, true) { tab.reload() }
+  expect text(tab, ".reason") == "You found 1 truffle, and he found 3."
+  expect text(tab, ".tally") == "So far you’ve won 0, drawn 0 and lost 1."
+}
+
+test "a tab that has fallen behind can't take back the minutes that another has spent" {
+  set_time_limit(120s)
+  tab = open_wood()
+  miss_a_save(tab, "null")
+  sniff(tab, "F8")
+  if each(false, true) { tab.reload() }
+  expect text(tab, ".clock b, .notebook b") == "6:06 | Truffle!"
+  sniff(tab, "K7")
+  tab.reload()
+  expect text(tab, ".clock b") == "6:09"
 }
 
 test "a tab in another wood is left alone" {

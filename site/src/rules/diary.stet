@@ -19,9 +19,16 @@ pub data Visit {
 pub fn Visit.replay(self) -> Hunt {
   claim never panics
   claim terminates
+  claim result.has_the_truffles_of(Hunt.in_wood(@wood))
+  claim result.has_gone_home == (@verdict is not none)
 
   var hunt = Hunt.in_wood(@wood)
-  for move in @moves { _ = hunt.play(move) }
+  for move in @moves {
+    invariant hunt.has_the_truffles_of(Hunt.in_wood(@wood)) and not hunt.has_gone_home
+
+    _ = hunt.play(move)
+  }
+
   if @verdict is not none { hunt.go_home() }
   hunt
 }
@@ -34,11 +41,25 @@ pub fn Diary.visit_to(self, wood: WoodNumber) -> Visit {
   @visits.last_where(visit => visit.wood == wood) else Visit { wood }
 }
 
-pub fn Diary.write(edit self, take visit: Visit) {
+// A morning only goes forward. So this returns false, and changes nothing, for a visit from a tab
+// that has missed some of it.
+pub fn Diary.write(edit self, take visit: Visit) -> Bool {
+  spec earlier = (old self).visit_to(old visit.wood)
+  claim result == (earlier.verdict is none and (old visit.moves).starts_with(earlier.moves))
+  claim if result { @visit_to(old visit.wood) == old visit } else { identical(self, old self) }
   claim every other in old @visits { other.wood == old visit.wood or @visits.has(other) }
 
+  // Whatever is written, no wood's verdict changes, and none of its moves is taken back.
+  claim every wood: WoodNumber {
+    (was, now) = ((old self).visit_to(wood), @visit_to(wood))
+    now.moves.starts_with(was.moves) and (was.verdict is none or now == was)
+  }
+
+  saved = @visit_to(visit.wood)
+  if saved.verdict is not none or not visit.moves.starts_with(saved.moves) { return false }
   @visits.retain(other => other.wood != visit.wood)
   @visits.push(visit)
+  true
 }
 
 // The wood that the player was last in, unless they've gone home from it.

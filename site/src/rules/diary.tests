@@ -1,12 +1,35 @@
+import ./grid { at }
+import ./review { Record }
+
 test "each wood is counted once, and only an unfinished one is resumed" {
   var diary = Diary {}
-  diary.write(Visit { wood: 4, verdict: :won })
-  diary.write(Visit { wood: 9, moves: [:sniff(3)] })
+  expect diary.write(Visit { wood: 4, verdict: :won })
+  expect diary.write(Visit { wood: 9, moves: [:sniff(3)] })
   expect diary.unfinished_wood() == 9 and diary.visit_to(9).moves == [:sniff(3)]
-  diary.write(Visit { wood: 9, verdict: :lost })
-  diary.write(Visit { wood: 4, verdict: :won })
+  expect diary.write(Visit { wood: 9, moves: [:sniff(3)], verdict: :lost })
+  expect not diary.write(Visit { wood: 4, verdict: :won })
   expect Verdict.all.map(verdict => diary.count(verdict)) == [1, 0, 1]
   expect diary.unfinished_wood() is none
+}
+
+test "a morning that's saved and opened again is the same morning" (
+  wood: WoodNumber,
+  moves: List<Move>,
+) {
+  set_time_limit(120s)
+  var hunt = Hunt.in_wood(wood), diary = Diary {}
+  for move in moves { _ = hunt.play(move) }
+  expect diary.write(Visit { wood, moves: hunt.turns.map(turn => turn.move) })
+  expect Record.of(json.decode<Diary>(json.encode(diary)).visit_to(wood).replay())
+    == Record.of(hunt)
+}
+
+test "a morning that the first version of the page saved still opens" {
+  saved =
+    `{"visits":[{"wood":7,"moves":[{"sniff":76},{"dig":[75,2]},{"dig":[76,4]}],"verdict":"lost"}]}`
+  hunt = json.decode<Diary>(saved).visit_to(7).replay()
+  expect hunt.turns.map(turn => turn.outcome) == [:reaction(:excited), :empty(12), :truffle(5)]
+  expect hunt.now.minute == 15 and hunt.now.found == [at("K7")] and hunt.has_gone_home
 }
 
 test "whatever moves were saved, a replay stays within the morning" (visit: Visit) {
