@@ -19,6 +19,25 @@ test "picking a square shows its soil, its odds and what each move would cost" {
   expect tab.value("Minutes of digging") == "9"
 }
 
+test "the hints count from where the pig stands, and from the hole that's already there" {
+  tab = open_wood()
+  dig(tab, "J7", 2)
+
+  // Of the truffles below 12 cm, 1 - (12 / 18)² lie above 18.
+  tab.type("Minutes of digging", "1")
+  expect text(tab, ".dig .hint").starts_with("Goes down to 18 cm, and is 56% sure")
+  expect text(tab, ".walk, .cost") == "You’re here | 3 min | 3 min"
+  pick(tab, "J3")
+  expect text(tab, ".walk, .sniff .cost") == "2 min walk | 5 min"
+}
+
+test "the keys to the trees and to the marks say what each means" {
+  tab = open_wood()
+  expect text(tab, ".trees li") == "Oak best | Hazel good | Birch slight | Pine no help"
+  tab.click("Show the odds")
+  expect text(tab, ".odds .dot") == "▬ bored | ● curious | ▲ excited"
+}
+
 test "the arrow keys move the aim, and stop at the edge" {
   tab = open_wood()
   for key in ["down", "left", "up", "up", "right", "right"] { tab.press_in(css(".picker"), key) }
@@ -93,6 +112,7 @@ test "the clock, the basket and the notebook keep count" {
   dig(tab, "K7", 4)
   expect text(tab, ".clock b, .clock small") == "6:15 | 105 min left"
   expect tab.attribute(css(".basket"), "aria-label") == "1 of 3 truffles"
+  expect tab.count(css(".basket .full")) == 1 and tab.attribute(css("progress"), "value") == "15"
   expect text(tab, ".notebook time") == "6:11 | 6:06 | 6:00"
   expect text(tab, ".notebook span") == "Dig 4 min at K7 | Dig 2 min at J7 | Sniff at K7"
   expect text(tab, ".notebook b") == "Truffle! | Empty to 12 cm | Excited"
@@ -163,6 +183,16 @@ test "the guide gives the pig's rates, and keys do nothing while it's open" {
       "Dim part | 15% | 65% | 20%",
       "None in the fan | 85% | 10% | 5%",
     ].join(" | ")
+  for fact in [
+    "you have 120 minutes",
+    "A sniff takes 3 minutes",
+    "every 40 minutes",
+    "It takes 2 minutes to tie",
+    "below 30 cm",
+  ] {
+    expect tab.has_text(css("dialog.guide"), fact)
+  }
+
   tab.press("s")
   wait(2s)
   tab.click("Back to the wood")

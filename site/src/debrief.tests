@@ -63,6 +63,20 @@ test "the replay shows both mornings at any minute, and can be played and paused
   expect baskets(tab) == ["1 of 3 truffles", "1 of 3 truffles"]
 }
 
+test "the replay starts both mornings from dawn, and runs until the longer one ends" {
+  set_time_limit(120s)
+  tab = open_wood()
+  dig(tab, "K7", 1)
+  go_home(tab)
+  expect tab.attribute(css(".mine .map"), "aria-label")
+    == "You, in a wood with truffles at C2, B7, K7"
+  tab.type("Time of the morning", "5")
+  expect baskets(tab) == ["0 of 3 truffles", "0 of 3 truffles"]
+  tab.click("Replay")
+  wait(25s)
+  expect text(tab, ".transport time") == "7:42" and tab.is_visible("Replay")
+}
+
 test "a truffle that was missed is only shown afterward" {
   tab = open_wood()
   expect color(tab, "C2", x: -35.0).b < 150
@@ -102,8 +116,21 @@ test "the figures and the tables add up the morning" {
   ]
   expect column(tab, 4).starts_with("Sniff at F8 | Sniff at J8")
   ratings = tab.texts(css(".rating")).filter_map(rating => rating.to_int())
+  expect tab.attribute(css(".opinions tr:first-child meter"), "value") == "{ratings[0]}"
   average = F64(ratings.sum()) / 6.0
   expect text(tab, ".instinct .figure") == "{average.round().to_fixed(0)} out of 100"
+}
+
+test "his advice to dig comes with its odds" {
+  tab = open_wood()
+  for _ in 0..2 { sniff(tab, "K7") }
+  pick(tab, "J7")
+  expect text(tab, ".chance b") == "30%"
+  sniff(tab, "K7")
+  go_home(tab)
+
+  // Three minutes in loam reach 84% of truffles.
+  expect column(tab, 4).ends_with("Dig 3 min at J7 (25%)")
 }
 
 test "his own first move gets full marks" {

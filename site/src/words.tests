@@ -1,3 +1,6 @@
+import ./rules/grid { at }
+import ./rules/situation { Outcome, plain_situation }
+
 expect [0, 5, 59, 60, 120].map(clock_time) == ["6:00", "6:05", "6:59", "7:00", "8:00"]
 
 expect [0.0, 0.000001, 0.0099, 0.014, 0.456, 0.996, 1.0].map(percent)
@@ -17,3 +20,27 @@ test "a verdict says what settled it" {
 }
 
 expect [-2.0, -0.6, 0.0, 0.6, 2.0].map(luck) == ["Rotten", "Poor", "About fair", "Good", "Charmed"]
+
+test "each outcome has its own words, and only a finished hole is said to be ruled out" {
+  before = plain_situation()
+  sniffs = Reaction.all.map(it => Turn { before, move: :sniff(at("B5")), outcome: :reaction(it) })
+  expect sniffs.map(outcome_text) == ["Bored", "Curious", "Excited"]
+  expect sniffs.map(turn => report(turn).0)
+    == ["She’s bored at B5.", "She’s curious at B5.", "She’s excited at B5!"]
+
+  digs = [(14, Outcome.empty(28)), (15, :empty(30)), (15, :truffle(17))].map(
+    ((minutes, outcome)) => Turn { before, move: :dig(at("B8"), minutes), outcome }
+  )
+  expect digs.map(turn => report(turn).1) == [
+    "The hole is 28 cm deep. A truffle could still lie below.",
+    "You dug to the bottom, so that square is ruled out.",
+    "It lay 17 cm down, and it’s in your basket.",
+  ]
+}
+
+test "a dig's odds allow for how deep it goes" {
+  // Five minutes in clay reach 15 cm, and so three truffles in four.
+  var before = plain_situation()
+  before.chances[at("F7")] = 400_000
+  expect move_with_odds(before, :dig(at("F7"), 5)) == "Dig 5 min at F7 (30%)"
+}
