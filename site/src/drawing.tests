@@ -1,7 +1,7 @@
 // Page tests that read the map's pixels back. The wind's gusts are stilled, so that none gets in
 // the way.
-import test_tabs { BrowserTab, wait }
-import ./player { color, dig, open_wood, sniff }
+import test_tabs { BrowserTab, TestColor, wait }
+import ./player { color, dig, go_home, hover, open_wood, sniff }
 
 with test_tabs
 
@@ -55,4 +55,69 @@ test "only a hole with a truffle gets a cloth" {
   expect color(tab, "K7", x: -20.0, y: -20.0).r > 200
   expect color(tab, "K5", x: -20.0, y: -20.0).r < 170
   expect color(tab, "K5", x: -16.0, y: 6.0).g < 30
+}
+
+test "no number is drawn while the odds are hidden, or on a truffle that's been found" {
+  set_time_limit(120s)
+  tab = still_wood()
+  dig(tab, "K7", 1)
+  sniff(tab, "F8")
+  expect ink(tab, "K7") == 0 and ink(tab, "D5") > 3
+  tab.click("Show the odds")
+  wait(1s)
+  expect ink(tab, "D5") == 0
+}
+
+test "only a hole that's dug to the bottom is crossed out" {
+  tab = still_wood()
+  dig(tab, "K5", 4)
+  dig(tab, "J5", 5)
+  sniff(tab, "F8")
+  expect ["K5", "J5"].map(square => color(tab, square, x: 5.0, y: 9.0).r > 150) == [false, true]
+}
+
+// The pig's reactions are painted gray, green and pink.
+fn mood(pixel: TestColor) -> Text {
+  for (name, r, g, b) in [
+    ("bored", 195, 204, 208), ("curious", 143, 224, 192), ("excited", 255, 143, 168),
+  ] {
+    if (pixel.r - r).abs() + (pixel.g - g).abs() + (pixel.b - b).abs() < 30 { return name }
+  }
+
+  "none"
+}
+
+test "her bubble shows her latest reaction, and a square's marks show each one in turn" {
+  tab = still_wood()
+  tab.click("Show the odds")
+  sniff(tab, "K7")
+  expect mood(color(tab, "K7", x: 46.0, y: -12.0)) == "excited"
+  dig(tab, "K7", 1)
+  sniff(tab, "K7")
+  expect mood(color(tab, "K7", x: 46.0, y: -12.0)) == "bored"
+  expect [-24.0, -8.0, 8.0].map(x => mood(color(tab, "J8", x: x, y: -24.0)))
+    == ["excited", "bored", "none"]
+}
+
+test "the pointer shows the fan of the square that it's over" {
+  tab = still_wood()
+  bare = color(tab, "G3", y: -30.0).b
+  hover(tab, "H3")
+  wait(1s)
+  expect color(tab, "G3", y: -30.0).b > bare + 15
+}
+
+test "a replay rings only the truffles that are still buried, and draws the whole of her path" {
+  set_time_limit(120s)
+  tab = still_wood()
+  dig(tab, "K7", 1)
+  sniff(tab, "K3")
+  go_home(tab)
+  wait(1s)
+  expect ["C2", "K7"].map(square => color(tab, square, x: 0.0, y: 35.0, map: ".mine .map").b > 240)
+    == [true, false]
+
+  // Her last walk was straight up from K7, and a dotted line has a dot in every ten units.
+  dots = List.filled_by(10, step => color(tab, "K5", y: 15.0 + F64(step), map: ".mine .map").r)
+  expect dots.any(red => red > 200)
 }

@@ -20,9 +20,13 @@ fn place(tab: BrowserTab, map: Str, square: Str, x: F64, y: F64) -> (F64, F64) {
   )
 }
 
-pub fn pick(tab: BrowserTab, square: Str) {
+pub fn hover(tab: BrowserTab, square: Str) {
   (x, y) = place(tab, css(".map"), square, 0.0, 0.0)
   tab.point_at(css(".map"), x, y)
+}
+
+pub fn pick(tab: BrowserTab, square: Str) {
+  hover(tab, square)
   tab.pointer_down()
   tab.pointer_up()
 }

@@ -27,7 +27,12 @@ pub fn paint_glow(pen: Pen, square: Square, chance: F64) {
   })
 }
 
-// A small map has no room for percent signs, and needs larger digits.
+// A small map has no room for percent signs.
+fn chance_text(chance: F64, is_small: Bool) -> Text {
+  if is_small { words.percent(chance).replace("%", "") } else { words.percent(chance) }
+}
+
+// A small map needs larger digits.
 pub fn paint_chance(pen: Pen, square: Square, chance: F64, is_small: Bool) {
   if chance <= 0.0 { return }
   spot = center(square)
@@ -35,7 +40,7 @@ pub fn paint_chance(pen: Pen, square: Square, chance: F64, is_small: Bool) {
     return disc(pen, "rgb(255 226 150 / 0.75)", spot.x, spot.y, 2.5)
   }
 
-  text = if is_small { words.percent(chance).replace("%", "") } else { words.percent(chance) }
+  text = chance_text(chance, is_small)
   size = (if is_small { 24.0 } else { 14.0 }) + 15.0 * chance.sqrt()
   write(pen, text, "#fff6dc", spot.x, spot.y + 1.0, size, outline: "rgb(50 30 4 / 0.85)")
 }
