@@ -140,6 +140,16 @@ test "his own first move gets full marks" {
   expect text(tab, ".opinions td") == "6:00 | Sniff at F8 | Bored | The same | 100"
 }
 
+test "the keys do nothing once the morning is over" {
+  tab = open_wood()
+  go_home(tab)
+  for key in ["s", "d", "o"] { tab.press(key) }
+  wait(3s)
+  expect tab.is_visible("You made no moves.")
+  tab.click("Hunt another wood")
+  expect tab.is_checked("Show the odds")
+}
+
 test "a morning with no moves has no instinct to rate" {
   tab = open_wood()
   go_home(tab)
