@@ -23,11 +23,7 @@ pub fn Visit.replay(self) -> Hunt {
   claim result.has_gone_home == (@verdict is not none)
 
   var hunt = Hunt.in_wood(@wood)
-  for move in @moves {
-    invariant hunt.has_the_truffles_of(Hunt.in_wood(@wood)) and not hunt.has_gone_home
-
-    _ = hunt.play(move)
-  }
+  for move in @moves { _ = hunt.play(move) }
 
   if @verdict is not none { hunt.go_home() }
   hunt

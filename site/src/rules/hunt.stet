@@ -86,6 +86,7 @@ pub fn Hunt.in_wood(number: Int) -> Hunt {
   Hunt(grown, secret.bury(Odds(grown), edit rng))
 }
 
+// Only the claim above uses this.
 fn generator_after_growing(number: Int) -> random.Rng {
   var rng = random.new(number)
   _ = wood.grow(edit rng)

@@ -12,7 +12,7 @@ part odds_proofs
 pub const certain = 1_000_000
 
 // Rounding is only bounded for this many clues, which is far more than a morning has room for.
-pub const most_clues = 1000
+const most_clues = 1000
 
 data Guess { layout: Layout, weight: Weight }
 
@@ -72,6 +72,7 @@ pub fn Odds.new(wood: Wood) -> Odds {
     }
   }
 
+  // Some layout is possible, since no tree stands by the gate.
   prove bayes.starting_weight(wood, Layout { first: gate - 1, second: gate, third: gate + 1 }) > 0
   Odds { guesses, wood: proof_only(wood) }
 }
@@ -91,11 +92,11 @@ pub spec fn Odds.allows_square(self, square: Square) -> Bool {
 
 pub spec fn Odds.holder_of(self, ticket: Int) -> Layout? { holder(@guesses, ticket) }
 
+// Picks a layout from the starting odds, by a ticket that's below `total()`.
 pub fn Odds.draw(self, ticket: Int) -> Layout {
   proved require @clues.is_empty() and 0 <= ticket < @total()
   claim @allows(result) and result == @holder_of(ticket)
 
-  prove every guess in @guesses { guess.weight.in_units(@unit_bits) == guess.weight.kept }
   var left = ticket
   for done, guess in @guesses {
     invariant 0 <= left == ticket - tickets_in(@guesses[..done])
@@ -140,6 +141,7 @@ pub fn Odds.learn(edit self, clue: Clue) {
     @allows(layout) == (old @allows(layout) and clue.likelihood(layout) > 0)
   }
 
+  // So a clue that contradicts nothing rules out no square.
   claim if every layout: Layout { clue.likelihood(layout) > 0 } {
     every square: Square { @allows_square(square) == old @allows_square(square) }
   }
@@ -179,9 +181,10 @@ pub fn Odds.chances(self) -> List<Size> {
     result[square] < certain or every layout: Layout { layout.has(square) or not @allows(layout) }
   }
 
+  // Each is within two millionths of what Bayes' rule gives, however many roundings led to it.
   claim bayes.agrees(@wood, @clues, @layouts(), result)
 
-  // Each is within a millionth of that square's share of the weight.
+  // Each is within a millionth of that square's share of the weights as they're kept.
   claim every square: Square {
     (result[square] * @total() - units_on(@guesses, @unit_bits, square) * certain).abs() <= @total()
   }

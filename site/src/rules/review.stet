@@ -139,8 +139,6 @@ fn rivals_hunt(take his: Hunt) -> Hunt {
   claim every turn in result.turns { turn.move == rival.choose(turn.before) }
 
   while rival.choose(his.now) is some(move) {
-    invariant his.has_the_truffles_of(old his) and not his.has_gone_home
-    invariant every turn in his.turns { turn.move == rival.choose(turn.before) }
     decreases his.now.minutes_left()
 
     _ = his.play(move)
@@ -153,8 +151,6 @@ fn rivals_hunt(take his: Hunt) -> Hunt {
 pub proof fn the_rival_learns_nothing_from_the_player(one: Hunt, other: Hunt) {
   require one.has_the_truffles_of(other)
   claim if Review.of(one) is some(a) and Review.of(other) is some(b) { identical(a.rival, b.rival) }
-
-  hunt.a_fresh_hunt_forgets(one, other)
 }
 
 pub fn Review.verdict(self) -> Verdict {

@@ -27,6 +27,7 @@ pub spec fn Secret.is_drawn_from(self, odds: Odds, rng: Rng) -> Bool {
   odds.total() > 0 and @layout == odds.holder_of(next_below(rng, odds.total()))
 }
 
+// What the generator would give next. Only claims use this.
 fn next_below(rng: Rng, limit: Int) -> Int {
   require limit > 0
 

@@ -58,16 +58,12 @@ pub fn Weight.in_units(self, unit_bits: Size) -> Kept {
   gap = unit_bits - @dropped_bits
   units = if gap <= kept_bits { @kept.ceil_div(power_of_two(gap)) } else { min(@kept, 1) }
 
-  spec own_unit = Int(2).power(@dropped_bits)
   spec ratio = Int(2).power(gap)
   prove if gap > kept_bits { ratio >= most_kept } by {
     power_grows_with_exponent(2, kept_bits, gap)
   }
 
-  prove (units - 1) * ratio < @kept <= units * ratio
   proof power_of_sum(2, @dropped_bits, gap)
-  proof scaling_keeps_order((units - 1) * ratio, @kept, own_unit)
-  proof scaling_keeps_order(@kept, units * ratio, own_unit)
   units
 }
 
@@ -78,11 +74,10 @@ fn power_of_two(bits: Size) -> Kept {
   require bits <= kept_bits
   claim result == Int(2).power(bits)
 
-  proof shift_is_power(bits)
-  prove powers_of_two[bits] == 1 << bits by { cases bits }
   powers_of_two[bits]
 }
 
+// The errors of many multiplications only add up, and don't compound.
 pub proof fn roundings_add_up(
   before: Weight,
   after: Weight,
@@ -95,14 +90,5 @@ pub proof fn roundings_add_up(
   claim after.is_near(exact * factor, roundings + 1)
 
   spec left = least_kept - roundings
-  scaling_keeps_order(exact, before.amount(), factor)
   scaling_keeps_order(before.amount() * left, exact * least_kept, factor)
-  scaling_keeps_order(0, after.amount(), roundings)
-  if left > 0 {
-    scaling_keeps_order(
-      after.amount() * (least_kept - 1),
-      before.amount() * factor * least_kept,
-      left,
-    )
-  }
 }

@@ -89,10 +89,8 @@ fn plant_trees(edit rng: Rng) -> List<Tree> {
 
   var trees = List<Tree>()
   var free = grid.all_squares().filter(square => grid.steps_between(square, gate) > 1)
-  for planted, species in planting {
-    invariant trees.size == planted
+  for species in planting {
     invariant every other in free { grid.steps_between(other, gate) > 1 }
-    invariant trees.all(tree => grid.steps_between(tree.square, gate) > 1)
 
     square = rng.choice(free) else break
     trees.push(Tree { species, square })
