@@ -109,6 +109,25 @@ test "a tab in another wood is left alone" {
   expect [one, other].map(tab => text(tab, ".clock b")) == ["6:06", "6:03"]
 }
 
+test "a finished wood stays finished when a tab in another wood saves at the same moment" {
+  set_time_limit(120s)
+  tab = open_wood()
+  dig(tab, "K7", 1)
+  go_home(tab)
+
+  // The other tab read the diary just before this one went home, and wrote it just after.
+  tab.store(
+    :local,
+    "diary",
+    `{"visits":[{"wood":7,"moves":[{"dig":[76,1]}]},{"wood":8,"moves":[{"sniff":82}]}]}`,
+  )
+  expect text(tab, ".reason") == "You found 1 truffle, and he found 3."
+  tab.reload()
+  expect text(tab, ".tally") == "So far you’ve won 0, drawn 0 and lost 1."
+  tab.visit("/?wood=8")
+  expect text(tab, ".clock b") == "6:03"
+}
+
 test "the game can be played when the saved diary is damaged, or nothing can be saved" {
   tab = open_wood()
   tab.store(:local, "diary", `{"visits":[{"wood":7,"moves":[{"sniff":999}]}]}`)
