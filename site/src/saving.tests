@@ -1,6 +1,8 @@
 // Page tests of reloads, links and other tabs.
+import json
 import test_tabs { BrowserTab, css, wait }
 import ./player { dig, go_home, open_wood, pick, sniff, text }
+import ./rules/diary { Diary, Visit }
 
 with test_tabs
 
@@ -126,6 +128,33 @@ test "a finished wood stays finished when a tab in another wood saves at the sam
   expect text(tab, ".tally") == "So far you’ve won 0, drawn 0 and lost 1."
   tab.visit("/?wood=8")
   expect text(tab, ".clock b") == "6:03"
+}
+
+fn saved_diary(tab: BrowserTab) -> Diary {
+  json.decode<Diary>(tab.stored(:local, "diary") else return Diary {})
+}
+
+test "at every point of a morning, no older diary takes any of it from the page or from storage" {
+  set_time_limit(120s)
+  tab = open_wood()
+  elsewhere = Visit { wood: 8, moves: [:sniff(82)] }
+  var older = List<Diary>()
+  for step in 0..4 {
+    older.push(saved_diary(tab))
+    match step {
+      0 | 2 => sniff(tab, "K7")
+      1 => dig(tab, "K7", 1)
+      else => go_home(tab)
+    }
+
+    (screen, morning) = (tab.screen(), saved_diary(tab).visit_to(7))
+    for stale in older {
+      theirs = Diary { visits: stale.visits.filter(visit => visit.wood == 7) + [elsewhere] }
+      tab.store(:local, "diary", json.encode(theirs))
+      expect saved_diary(tab).visit_to(7) == morning and saved_diary(tab).visit_to(8) == elsewhere
+      expect tab.screen() == screen
+    }
+  }
 }
 
 test "the game can be played when the saved diary is damaged, or nothing can be saved" {
