@@ -87,7 +87,15 @@ pub fn go_home() {
 
 pub fn go_to_new_wood() { open(Visit { wood: unvisited_wood() }) }
 
+// Of two tabs that save at the same moment, the later writes a diary that lacks the other's save.
+// The tab that lost it then saves it again. A diary that's been erased or can't be read is left
+// alone until the next move.
 fn follow_other_tab() {
+  if @saved.found is none { return }
+  if @visit.is_ahead_of(@past.visit_to(@visit.wood)) { save() } else { catch_up() }
+}
+
+fn catch_up() {
   theirs = @past.visit_to(@visit.wood)
   if theirs != @visit { open(theirs) }
 }
@@ -103,5 +111,5 @@ fn open(take visit: Visit) {
 // instead.
 fn save() {
   latest = @visit
-  if not @saved.change(it => it.write(latest)) { follow_other_tab() }
+  if not @saved.change(it => it.write(latest)) { catch_up() }
 }

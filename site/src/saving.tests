@@ -157,6 +157,16 @@ test "at every point of a morning, no older diary takes any of it from the page 
   }
 }
 
+test "a diary that's erased or damaged from outside leaves the morning be, until it's next saved" {
+  tab = open_wood()
+  sniff(tab, "K7")
+  remains = each(none, some("scribble"))
+  tab.store(:local, "diary", remains)
+  expect text(tab, ".clock b") == "6:06" and tab.stored(:local, "diary") == remains
+  sniff(tab, "K7")
+  expect saved_diary(tab).visit_to(7).moves.size == 2
+}
+
 test "the game can be played when the saved diary is damaged, or nothing can be saved" {
   tab = open_wood()
   tab.store(:local, "diary", `{"visits":[{"wood":7,"moves":[{"sniff":999}]}]}`)

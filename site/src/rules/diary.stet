@@ -29,6 +29,13 @@ pub fn Visit.replay(self) -> Hunt {
   hunt
 }
 
+// Whether this has all of the other's morning, and more.
+pub fn Visit.is_ahead_of(self, other: Visit) -> Bool {
+  other.verdict is none
+    and @moves.starts_with(other.moves)
+    and (@moves != other.moves or @verdict is not none or (@saw_odds and not other.saw_odds))
+}
+
 // The visit that was written last comes last.
 pub data Diary { visits: List<Visit> = [] }
 pub Diary is Json
