@@ -102,6 +102,34 @@ test "a tab that has fallen behind can't take back the minutes that another has 
   expect text(tab, ".clock b") == "6:09"
 }
 
+fn open_blind_morning() -> BrowserTab {
+  tab = open_wood()
+  tab.click("Show the odds")
+  dig(tab, "K7", 1)
+  tab
+}
+
+fn miss_visit(tab: BrowserTab, take visit: Visit) {
+  tab.store(:local, "diary", json.encode(Diary { visits: [visit] }), is_heard: false)
+}
+
+test "a tab that has fallen behind can't erase another's look at the odds" {
+  tab = open_blind_morning()
+  miss_visit(tab, Visit { wood: 7, moves: [:dig(76, 1)], saw_odds: true })
+  go_home(tab)
+  expect text(tab, ".tally") == "So far you’ve won 0, drawn 0 and lost 1."
+}
+
+test "a look at the odds counts in a tab that has fallen behind" {
+  tab = open_blind_morning()
+  miss_visit(tab, Visit { wood: 7, moves: [:dig(76, 1), :sniff(76)] })
+  tab.click("Show the odds")
+  sniff(tab, "K7")
+  expect text(tab, ".clock b") == "6:12" and tab.count(css(".bets")) == 1
+  go_home(tab)
+  expect text(tab, ".tally") == "So far you’ve won 0, drawn 0 and lost 1."
+}
+
 test "a tab in another wood is left alone" {
   one = open_wood()
   other = open_wood("/?wood=8")
