@@ -58,6 +58,11 @@ pub fn Diary.write(edit self, take visit: Visit) -> Bool {
     now.moves.starts_with(was.moves) and (was.verdict is none or now == was)
   }
 
+  // An unfinished morning has seen the odds just when some tab has said so, however far behind.
+  claim if earlier.verdict is none {
+    @visit_to(old visit.wood).saw_odds == (earlier.saw_odds or old visit.saw_odds)
+  }
+
   saved = @visit_to(visit.wood)
   if saved.verdict is not none or not visit.moves.starts_with(saved.moves) { return false }
   @visits.retain(other => other.wood != visit.wood)
