@@ -92,7 +92,7 @@ pub fn go_to_new_wood() { open(Visit { wood: unvisited_wood() }) }
 // alone until the next move.
 fn follow_other_tab() {
   if @saved.found is none { return }
-  if @visit.is_ahead_of(@past.visit_to(@visit.wood)) { save() } else { catch_up() }
+  if @visit.adds_to(@past.visit_to(@visit.wood)) { save() } else { catch_up() }
 }
 
 fn catch_up() {
@@ -107,9 +107,10 @@ fn open(take visit: Visit) {
   @visit = visit
 }
 
-// A tab that was frozen may not have heard what another did in this wood. Then it catches up
-// instead.
+// A tab that was frozen may not have heard what another did in this wood, so it goes by what the
+// diary has afterward.
 fn save() {
   latest = @visit
-  if not @saved.change(it => it.write(latest)) { catch_up() }
+  _ = @saved.change(it => it.write(latest))
+  catch_up()
 }

@@ -29,11 +29,10 @@ pub fn Visit.replay(self) -> Hunt {
   hunt
 }
 
-// Whether this has all of the other's morning, and more.
-pub fn Visit.is_ahead_of(self, other: Visit) -> Bool {
-  other.verdict is none
-    and @moves.starts_with(other.moves)
-    and (@moves != other.moves or @verdict is not none or (@saw_odds and not other.saw_odds))
+// Whether this has gone further than the saved visit, or knows of a look at the odds that it lacks.
+pub fn Visit.adds_to(self, saved: Visit) -> Bool {
+  is_further = @moves.starts_with(saved.moves) and (@moves != saved.moves or @verdict is not none)
+  saved.verdict is none and (is_further or (@saw_odds and not saved.saw_odds))
 }
 
 // The visit that was written last comes last.
@@ -44,12 +43,15 @@ pub fn Diary.visit_to(self, wood: WoodNumber) -> Visit {
   @visits.last_where(visit => visit.wood == wood) else Visit { wood }
 }
 
-// A morning only goes forward. So this returns false, and changes nothing, for a visit from a tab
-// that has missed some of it.
+// A morning only goes forward. So this returns false for a visit from a tab that has missed some of
+// it, and takes nothing from that but a look at the odds.
 pub fn Diary.write(edit self, take visit: Visit) -> Bool {
   spec earlier = (old self).visit_to(old visit.wood)
   claim result == (earlier.verdict is none and (old visit.moves).starts_with(earlier.moves))
-  claim if result { @visit_to(old visit.wood) == old visit } else { identical(self, old self) }
+  claim if earlier.verdict is not none { identical(self, old self) }
+  spec taken = if result { old visit } else { earlier }
+  claim @visit_to(old visit.wood).moves == taken.moves
+  claim @visit_to(old visit.wood).verdict == taken.verdict
   claim every other in old @visits { other.wood == old visit.wood or @visits.has(other) }
 
   // Whatever is written, no wood's verdict changes, and none of its moves is taken back.
@@ -64,10 +66,13 @@ pub fn Diary.write(edit self, take visit: Visit) -> Bool {
   }
 
   saved = @visit_to(visit.wood)
-  if saved.verdict is not none or not visit.moves.starts_with(saved.moves) { return false }
+  if saved.verdict is not none { return false }
+  carries_on = visit.moves.starts_with(saved.moves)
+  further = if carries_on { visit } else { saved }
+  kept = Visit { ..further, saw_odds: saved.saw_odds or visit.saw_odds }
   @visits.retain(other => other.wood != visit.wood)
-  @visits.push(visit)
-  true
+  @visits.push(kept)
+  carries_on
 }
 
 // The wood that the player was last in, unless they've gone home from it.

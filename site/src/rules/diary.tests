@@ -36,3 +36,18 @@ test "whatever moves were saved, a replay stays within the morning" (visit: Visi
   set_time_limit(120s)
   expect visit.replay().now.minutes_left() >= 0
 }
+
+// Otherwise two tabs could go on answering each other's saves for ever.
+test "a visit adds to the diary just when writing it would change its wood, and only once" (
+  saved: Visit,
+  more_moves: List<Move>,
+  saw_odds: Bool,
+  verdict: Verdict?,
+) {
+  shared_moves = saved.moves[..each(0, saved.moves.size)]
+  visit = Visit { wood: saved.wood, moves: shared_moves + more_moves, saw_odds, verdict }
+  var diary = Diary { visits: [saved] }
+  _ = diary.write(visit)
+  expect visit.adds_to(saved) == (diary.visit_to(saved.wood) != saved)
+  expect not visit.adds_to(diary.visit_to(saved.wood))
+}
