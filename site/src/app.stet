@@ -8,11 +8,14 @@ import widgets/dialog
 import widgets/toasts
 import ./commands
 import ./game
+import ./sound { BrowserSpeaker, Speaker }
 import ./views/debrief { Debrief }
 import ./views/hunting { Hunting }
 import ./views/masthead { Masthead }
 
 const config = site.Config { base: "./" }
+
+with Speaker = BrowserSpeaker {}
 
 view Page() {
   <main class="dark" on.keydown={commands.press(event)}>

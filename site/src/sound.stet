@@ -31,11 +31,25 @@ fn tones(outcome: Outcome) -> List<Tone> {
 
 const chime = [523.25, 659.25, 783.99, 1046.5]
 
+// Tests put a speaker of their own in the browser's place, to hear what's played.
+pub port Speaker {
+  play(outcome: Outcome)
+}
+
+pub data BrowserSpeaker {}
+
+pub BrowserSpeaker is Speaker {
+  fn play(self, outcome: Outcome) { play_tones(outcome) }
+}
+
 // A browser allows sound only after a click or a key press, so this is made for the first move.
 var audio: AudioContext? = none
 
 pub fn play(outcome: Outcome) {
-  if not settings.has_sound { return }
+  if settings.has_sound { Speaker.play(outcome) }
+}
+
+fn play_tones(outcome: Outcome) {
   if @audio is none and window.supports("AudioContext") { @audio = AudioContext() }
   context = @audio else return
   for tone in tones(outcome) { schedule(context, tone) }
