@@ -17,6 +17,9 @@ const config = site.Config { base: "./" }
 
 with Speaker = BrowserSpeaker {}
 
+// A sound tells what a move found, so it's only played once the diary has taken the move.
+claim before Speaker.play(_) { game.save returned true }
+
 view Page() {
   <main class="dark" on.keydown={commands.press(event)}>
     <Masthead/>

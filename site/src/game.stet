@@ -108,9 +108,10 @@ fn open(take visit: Visit) {
 }
 
 // A tab that was frozen may not have heard what another did in this wood, so it goes by what the
-// diary has afterward.
-fn save() {
+// diary has afterward. Returns false if its own morning was dropped.
+pub fn save() -> ignorable Bool {
   latest = @visit
-  _ = @saved.change(it => it.write(latest))
+  is_taken = @saved.change(it => it.write(latest))
   catch_up()
+  is_taken
 }
