@@ -67,8 +67,7 @@ pub action make(move: Move) {
   @doing = none
   outcome = @hunt.play(move) else return
   @visit.moves.push(move)
-  sound.play(outcome)
-  save()
+  if save() { sound.play(outcome) }
 }
 
 fn call_off_move() {
