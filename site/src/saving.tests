@@ -45,6 +45,19 @@ test "a finished wood stays finished, is counted once, and can be sent to a frie
   expect text(tab, ".clock b") == "6:00"
 }
 
+test "a morning that's over is counted, even if the player leaves for a new wood at once" {
+  set_time_limit(120s)
+  tab = open_wood()
+  dig(tab, "K7", 1)
+  dig(tab, "B7", 7)
+  dig(tab, "C2", 1)
+  tab.click("New wood")
+  expect text(tab, ".clock b") == "6:00"
+  tab.visit("/?wood=21")
+  go_home(tab)
+  expect text(tab, ".tally") == "So far you’ve won 1, drawn 1 and lost 0."
+}
+
 test "a morning is only marked as played blind if the odds stayed hidden" {
   tab = open_wood()
   tab.click("Show the odds")
