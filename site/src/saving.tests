@@ -3,6 +3,8 @@ import json
 import test_tabs { BrowserTab, css, wait }
 import ./player { dig, go_home, open_wood, pick, sniff, text }
 import ./rules/diary { Diary, Visit }
+import ./rules/review { Verdict }
+import ./rules/situation { Move }
 
 with test_tabs
 
@@ -56,6 +58,28 @@ test "a morning that's over is counted, even if the player leaves for a new wood
   tab.visit("/?wood=21")
   go_home(tab)
   expect text(tab, ".tally") == "So far you’ve won 1, drawn 1 and lost 0."
+}
+
+test "however a morning stands, leaving it counts it just if it's over, and with its own verdict" {
+  set_time_limit(180s)
+  two_finds: List<Move> = [:dig(76, 1), :dig(67, 7)]
+  mornings: List<(List<Move>, Verdict?)> = [
+    (two_finds, none),
+    (two_finds + [:dig(13, 1)], :won),
+    (List.filled(39, Move.sniff(82)), none),
+    (List.filled(40, Move.sniff(82)), :lost),
+  ]
+
+  tab = open_wood()
+  for (moves, verdict) in mornings {
+    tab.store(:local, "diary", json.encode(Diary { visits: [Visit { wood: 7, moves }] }))
+    tab.visit("/?wood=7")
+    tab.click("New wood")
+    if verdict is none { tab.click("Leave") }
+    expect text(tab, ".clock b") == "6:00"
+    expect saved_diary(tab).visit_to(7).moves == moves
+    expect saved_diary(tab).visit_to(7).verdict == verdict
+  }
 }
 
 test "a morning is only marked as played blind if the odds stayed hidden" {
