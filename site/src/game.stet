@@ -84,7 +84,11 @@ pub fn go_home() {
   save()
 }
 
-pub fn go_to_new_wood() { open(Visit { wood: unvisited_wood() }) }
+// A morning that's over counts, whether or not the player stays to see how the rival did.
+pub fn go_to_new_wood() {
+  if @is_over and @debrief is none { go_home() }
+  open(Visit { wood: unvisited_wood() })
+}
 
 // Of two tabs that save at the same moment, the later writes a diary that lacks the other's save.
 // The tab that lost it then saves it again. A diary that's been erased or can't be read is left
