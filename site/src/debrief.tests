@@ -1,6 +1,10 @@
 // Page tests of the morning's end. In wood 7, the rival's finds are at 6:46, 7:21 and 7:42.
+import json
 import test_tabs { BrowserTab, css, wait }
 import ./player { color, dig, go_home, open_wood, pick, sniff, text }
+import ./rules/diary { Diary, Visit, WoodNumber }
+import ./rules/hunt { Hunt }
+import ./rules/rival
 
 with test_tabs
 
@@ -119,6 +123,24 @@ test "the figures and the tables add up the morning" {
   expect tab.attribute(css(".opinions tr:first-child meter"), "value") == "{ratings[0]}"
   average = F64(ratings.sum()) / 6.0
   expect text(tab, ".instinct .figure") == "{average.round().to_fixed(0)} out of 100"
+}
+
+// Shows the review of a morning in which the player made each of the rival's moves.
+fn review_a_copy_of_the_rival(tab: BrowserTab, wood: WoodNumber) {
+  var hunt = Hunt.in_wood(wood)
+  while rival.choose(hunt.now) is some(move) { _ = hunt.play(move) }
+  visit = Visit { wood, moves: hunt.turns.map(turn => turn.move), verdict: :drawn }
+  tab.store(:local, "diary", json.encode(Diary { visits: [visit] }))
+  tab.visit("/?wood={wood}")
+}
+
+test "a long run of empty digs isn't said to be worth more truffles than there are" {
+  set_time_limit(120s)
+  tab = open_wood()
+  review_a_copy_of_the_rival(tab, 21)
+  expect text(tab, ".luck dd")
+    == "Rotten | Your digs’ chances add up to 3.7, and you found 0 truffles."
+  expect tab.texts(css(".comparison th"))[2] == "Sum of chances"
 }
 
 test "his advice to dig comes with its odds" {
