@@ -143,6 +143,25 @@ test "a long run of empty digs isn't said to be worth more truffles than there a
   expect tab.texts(css(".comparison th"))[2] == "Sum of chances"
 }
 
+// In the last three of these woods, the digs' chances add up to more than three.
+test "wherever a review gives a number of truffles, the wood has that many" {
+  set_time_limit(180s)
+  tab = open_wood()
+  for wood in [1, 26, 27, 49] {
+    review_a_copy_of_the_rival(tab, wood)
+    screen = tab.screen()
+    said = screen.words().list()
+    var counts = List<F64>()
+    for at in 1..said.size {
+      if said[at].starts_with("truffle") and said[at - 1].to_float() is some(count) {
+        counts.push(count)
+      }
+    }
+
+    expect counts.size >= 3 and (counts.max() else 0.0) <= 3.0
+  }
+}
+
 test "his advice to dig comes with its odds" {
   tab = open_wood()
   for _ in 0..2 { sniff(tab, "K7") }
