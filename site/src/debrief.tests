@@ -106,7 +106,7 @@ test "the figures and the tables add up the morning" {
   expect text(tab, ".nose dd")
     == "3 slips in 4 sniffs | She missed 1 real scent, and raised 2 false alarms."
   expect text(tab, ".luck dd")
-    == "Good | Your digs would find 0.4 truffles on average, and they found 1."
+    == "Good | Your digs’ chances add up to 0.4, and you found 1 truffle."
   expect text(tab, ".comparison td")
     == "You | 1 | 0.4 | 4 | 1 | 12 | 34 | The Reverend | 3 | 2.0 | 15 | 5 | 24 | 102"
 

@@ -55,8 +55,10 @@ pub fn Record.walking_minutes(self) -> Int {
   @turns.sum(turn => grid.walk_minutes(turn.before.pig_at, turn.move.square()))
 }
 
-// How many truffles these digs would find on average. Any more than that is luck.
-pub fn Record.expected_truffles(self) -> F64 {
+// Adds up each dig's chance as it stood at the time. Over many mornings that matches the finds, so
+// the difference is luck. It isn't a number of truffles, and a run of empty digs takes it past
+// three.
+pub fn Record.sum_of_chances(self) -> F64 {
   @turns.sum(turn => match turn.move {
     :dig(square, minutes) => turn.before.chance_to_find(square, minutes)
     :sniff(_) => 0.0

@@ -21,7 +21,7 @@ test "a record adds up the morning" {
   // The digs go from 0 to 9 cm, from 9 to 21 and from 0 to 30, so they reach these shares.
   chances = record.turns.map(turn => turn.before.chance(turn.move.square()))
   expected = 0.51 * chances[1] + 40.0 / 49.0 * chances[2] + chances[3]
-  expect record.expected_truffles().is_near(expected, 1e-9)
+  expect record.sum_of_chances().is_near(expected, 1e-9)
 }
 
 test "a replay shows only the moves that were complete" {
@@ -71,7 +71,7 @@ test "over sixty mornings, the odds come true, and the rival finds most of the t
     var hunt = Hunt.in_wood(number)
     while rival.choose(hunt.now) is some(move) { _ = hunt.play(move) }
     found += hunt.now.found.size
-    expected += Record.of(hunt).expected_truffles()
+    expected += Record.of(hunt).sum_of_chances()
   }
 
   // Chance alone moves the difference by about nine.

@@ -7,7 +7,7 @@ import ../words
 import ./notebook { OutcomeLabel }
 
 pub view Figures(review: Review) {
-  live expected = review.player.expected_truffles()
+  live chances = review.player.sum_of_chances()
   live found = review.player.end.found.size
   live missed = review.slip_count(:missed_scent)
   live false_alarms = review.slip_count(:false_alarm)
@@ -24,9 +24,10 @@ pub view Figures(review: Review) {
     }
     <div class="luck">
       <dt>"Your luck"</dt>
-      <dd class="figure">{words.luck(F64(@found) - @expected)}</dd>
+      <dd class="figure">{words.luck(F64(@found) - @chances)}</dd>
       <dd>
-        "Your digs would find {@expected.to_fixed(1)} truffles on average, and they found {@found}."
+        "Your digs’ chances add up to {@chances.to_fixed(1)}, "
+        "and you found {@found.with_noun("truffle", "truffles")}."
       </dd>
     </div>
     <div class="nose">
@@ -46,7 +47,7 @@ pub view Figures(review: Review) {
 data Totals {
   hunter: Text,
   found: Int,
-  expected: Text,
+  chances: Text,
   sniffs: Int,
   empty_digs: Int,
   walking: Int,
@@ -59,7 +60,7 @@ fn totals(hunter: Str, record: Record) -> Totals {
   Totals {
     hunter,
     found: record.end.found.size,
-    expected: record.expected_truffles().to_fixed(1),
+    chances: record.sum_of_chances().to_fixed(1),
     sniffs: record.sniff_count(),
     empty_digs: record.empty_dig_count(),
     walking: record.walking_minutes(),
@@ -72,7 +73,7 @@ pub view Comparison(review: Review) {
   live columns = [
     ("hunter", "Hunter"),
     ("found", "Truffles"),
-    ("expected", "Expected"),
+    ("chances", "Sum of chances"),
     ("sniffs", "Sniffs"),
     ("empty_digs", "Empty digs"),
     ("walking", "Minutes walking"),
