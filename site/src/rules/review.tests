@@ -96,3 +96,11 @@ test "a last dig with two fifths of the best chance is rated forty" {
   opinion = judge(Turn { before, move: :dig(at("G6"), 1), outcome: :empty(6) })
   expect opinion.advice == :dig(at("E6"), 1) and opinion.rating == 40
 }
+
+test "with five minutes left in wood 503, he advises a dig, and rates a sniff at nothing" {
+  var hunt = Hunt.in_wood(503)
+  while hunt.now.minute < 115 and rival.choose(hunt.now) is some(move) { _ = hunt.play(move) }
+  expect hunt.now.minutes_left() == 5
+  opinion = judge(Turn { before: hunt.now, move: :sniff(at("K8")), outcome: :reaction(:bored) })
+  expect opinion.advice is :dig(_, _) and opinion.rating == 0
+}
