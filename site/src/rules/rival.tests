@@ -24,3 +24,28 @@ test "of two equal bets, he takes the softer soil" {
   now.chances[at("G6")] = 900_000
   expect choose(now)?.square() == at("G6")
 }
+
+type LateMinute = Int where 105 <= it <= 117
+type LongShot = Int where 1 <= it <= 30_000
+
+test "any dig with a chance is worth more to him than a sniff that leaves no time to dig" (
+  minute: LateMinute,
+  pig_at: Square,
+  chance: LongShot,
+) {
+  now = Situation {
+    ..plain_situation(),
+    minute,
+    pig_at,
+    chances: List.filled(square_count, Size(chance)),
+  }
+
+  moves = open_moves(now)
+  digs = moves.filter(move => move is :dig(_, _))
+  poorest_dig = digs.map(dig => worth(now, dig)).min() else return
+  for move in moves {
+    :sniff(nose) = move else continue
+    after = Situation { ..now, minute: minute + now.cost(move), pig_at: nose }
+    if not after.has_a_move() { expect worth(now, move) < poorest_dig }
+  }
+}
