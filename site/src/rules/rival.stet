@@ -3,7 +3,7 @@
 // takes.
 import ./grid { Square, square_count }
 import ./pig { Reaction, Scent }
-import ./situation { DigMinutes, Move, Situation }
+import ./situation { DigMinutes, Move, Situation, tether_minutes }
 
 // How much he values one bit of information, against one truffle. This and the next were tuned by
 // playing 400 woods.
@@ -11,6 +11,8 @@ const truffles_a_bit = 1.2
 
 // Information is no use without the time to act on it, so its worth fades over these last minutes.
 const closing_minutes = 45.0
+
+const shortest_dig_minutes = F64(tether_minutes + 1)
 
 // Returns none only if no move can be made.
 pub fn choose(now: Situation) -> Move? {
@@ -53,6 +55,7 @@ pub fn worth(now: Situation, move: Move) -> F64 {
   minutes_after = F64(now.minutes_left() - now.cost(move))
   bit_worth = truffles_a_bit * min(minutes_after / closing_minutes, 1.0)
   match move {
+    :sniff(_) if minutes_after < shortest_dig_minutes => 0.0
     :sniff(square) => bit_worth * bits_from_sniff(now, square) / F64(now.cost(move))
     :dig(square, minutes) => {
       chance = now.chance_to_find(square, minutes)
