@@ -111,7 +111,8 @@ fn open(take visit: Visit) {
 }
 
 // A tab that was frozen may not have heard what another did in this wood, so it goes by what the
-// diary has afterward. Returns false if its own morning was dropped.
+// diary has afterward. Returns false if its own morning was dropped. It's public for the claim in
+// app.stet.
 pub fn save() -> ignorable Bool {
   latest = @visit
   is_taken = @saved.change(it => it.write(latest))

@@ -8,6 +8,10 @@ import ./rules/situation { Move }
 
 with test_tabs
 
+fn saved_diary(tab: BrowserTab) -> Diary {
+  json.decode<Diary>(tab.stored(:local, "diary") else return Diary {})
+}
+
 test "a reload, or a visit with no wood in its address, carries on with the same morning" {
   set_time_limit(120s)
   tab = open_wood()
@@ -112,15 +116,14 @@ test "two tabs in one wood share its morning, even if both move at once" {
 }
 
 // Saves what another tab did in wood 7, without this one hearing of it, as when it has been frozen.
-fn miss_a_save(tab: BrowserTab, verdict: Str) {
-  visit = `{"wood":7,"moves":[{"dig":[76,1]}],"saw_odds":true,"verdict":`
-  tab.store(:local, "diary", `{"visits":[` + visit + verdict + "}]}", is_heard: false)
+fn miss_a_save(tab: BrowserTab, take visit: Visit) {
+  tab.store(:local, "diary", json.encode(Diary { visits: [visit] }), is_heard: false)
 }
 
 test "a tab that has fallen behind can't reopen a finished morning, or change its verdict" {
   set_time_limit(120s)
   tab = open_wood()
-  miss_a_save(tab, `"lost"`)
+  miss_a_save(tab, Visit { wood: 7, moves: [:dig(76, 1)], saw_odds: true, verdict: :lost })
   if each(false, true) { go_home(tab) } else { sniff(tab, "F8") }
   if each(false, true) { tab.reload() }
   expect text(tab, ".reason") == "You found 1 truffle, and he found 3."
@@ -130,7 +133,7 @@ test "a tab that has fallen behind can't reopen a finished morning, or change it
 test "a tab that has fallen behind can't take back the minutes that another has spent" {
   set_time_limit(120s)
   tab = open_wood()
-  miss_a_save(tab, "null")
+  miss_a_save(tab, Visit { wood: 7, moves: [:dig(76, 1)], saw_odds: true })
   sniff(tab, "F8")
   if each(false, true) { tab.reload() }
   expect text(tab, ".clock b, .notebook b") == "6:06 | Truffle!"
@@ -146,20 +149,16 @@ fn open_blind_morning() -> BrowserTab {
   tab
 }
 
-fn miss_visit(tab: BrowserTab, take visit: Visit) {
-  tab.store(:local, "diary", json.encode(Diary { visits: [visit] }), is_heard: false)
-}
-
 test "a tab that has fallen behind can't erase another's look at the odds" {
   tab = open_blind_morning()
-  miss_visit(tab, Visit { wood: 7, moves: [:dig(76, 1)], saw_odds: true })
+  miss_a_save(tab, Visit { wood: 7, moves: [:dig(76, 1)], saw_odds: true })
   go_home(tab)
   expect text(tab, ".tally") == "So far you’ve won 0, drawn 0 and lost 1."
 }
 
 test "a look at the odds counts in a tab that has fallen behind" {
   tab = open_blind_morning()
-  miss_visit(tab, Visit { wood: 7, moves: [:dig(76, 1), :sniff(76)] })
+  miss_a_save(tab, Visit { wood: 7, moves: [:dig(76, 1), :sniff(76)] })
   tab.click("Show the odds")
   sniff(tab, "K7")
   expect text(tab, ".clock b") == "6:12" and tab.count(css(".bets")) == 1
@@ -193,10 +192,6 @@ test "a finished wood stays finished when a tab in another wood saves at the sam
   expect text(tab, ".tally") == "So far you’ve won 0, drawn 0 and lost 1."
   tab.visit("/?wood=8")
   expect text(tab, ".clock b") == "6:03"
-}
-
-fn saved_diary(tab: BrowserTab) -> Diary {
-  json.decode<Diary>(tab.stored(:local, "diary") else return Diary {})
 }
 
 test "at every point of a morning, no older diary takes any of it from the page or from storage" {

@@ -42,12 +42,12 @@ pub BrowserSpeaker is Speaker {
   fn play(self, outcome: Outcome) { play_tones(outcome) }
 }
 
-// A browser allows sound only after a click or a key press, so this is made for the first move.
-var audio: AudioContext? = none
-
 pub fn play(outcome: Outcome) {
   if settings.has_sound { Speaker.play(outcome) }
 }
+
+// A browser allows sound only after a click or a key press, so this is made for the first move.
+var audio: AudioContext? = none
 
 fn play_tones(outcome: Outcome) {
   if @audio is none and window.supports("AudioContext") { @audio = AudioContext() }
