@@ -208,3 +208,11 @@ test "each map shows its own hunter's finds, as of the chosen minute" {
   wait(1s)
   expect color(tab, "K7", x: -14.0, y: -22.0, map: ".theirs .map").r < 170
 }
+
+test "a morning that was won stays won in its review, though the rival would win it now" {
+  tab = open_wood()
+  tab.store(:local, "diary", `{"visits":[{"wood":7,"moves":[],"verdict":"won"}]}`)
+  tab.reload()
+  expect text(tab, ".tally") == "So far you’ve won 1, drawn 0 and lost 0."
+  expect text(tab, ".verdict h2") == "You beat the Reverend!"
+}
