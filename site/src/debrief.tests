@@ -1,10 +1,11 @@
 // Page tests of the morning's end. In wood 7, the rival's finds are at 6:46, 7:21 and 7:42.
-import json
 import test_tabs { BrowserTab, css, wait }
-import ./player { color, dig, go_home, open_wood, pick, sniff, text }
-import ./rules/diary { Diary, Visit, WoodNumber }
+import ./player { color, dig, go_home, open_saved, open_wood, pick, sniff, text }
+import ./rules/diary { Visit, WoodNumber }
 import ./rules/hunt { Hunt }
+import ./rules/review { Verdict }
 import ./rules/rival
+import ./rules/situation { Move }
 
 with test_tabs
 
@@ -125,13 +126,15 @@ test "the figures and the tables add up the morning" {
   expect text(tab, ".instinct .figure") == "{average.round().to_fixed(0)} out of 100"
 }
 
-// Shows the review of a morning in which the player made each of the rival's moves.
-fn review_a_copy_of_the_rival(tab: BrowserTab, wood: WoodNumber) {
+fn rivals_moves(wood: WoodNumber) -> List<Move> {
   var hunt = Hunt.in_wood(wood)
   while rival.choose(hunt.now) is some(move) { _ = hunt.play(move) }
-  visit = Visit { wood, moves: hunt.turns.map(turn => turn.move), verdict: :drawn }
-  tab.store(:local, "diary", json.encode(Diary { visits: [visit] }))
-  tab.visit("/?wood={wood}")
+  hunt.turns.map(turn => turn.move)
+}
+
+// Shows the review of a morning in which the player made each of the rival's moves.
+fn review_a_copy_of_the_rival(tab: BrowserTab, wood: WoodNumber) {
+  open_saved(tab, Visit { wood, moves: rivals_moves(wood), verdict: :drawn })
 }
 
 test "a long run of empty digs isn't said to be worth more truffles than there are" {
@@ -215,4 +218,32 @@ test "a morning that was won stays won in its review, though the rival would win
   tab.reload()
   expect text(tab, ".tally") == "So far you’ve won 1, drawn 0 and lost 0."
   expect text(tab, ".verdict h2") == "You beat the Reverend!"
+}
+
+// The three mornings in wood 7 that win, draw and lose against today's rival.
+fn morning_that_is(verdict: Verdict) -> List<Move> {
+  match verdict {
+    :won => [:dig(76, 1), :dig(67, 7), :dig(13, 1)]
+    :drawn => rivals_moves(7)
+    :lost => [:dig(76, 1)]
+  }
+}
+
+test "whatever the rival would do now, the headline and the tally give the saved verdict" {
+  set_time_limit(180s)
+  endings: List<(Verdict, Text, Text)> = [
+    (:won, "You beat the Reverend!", "won 1, drawn 0 and lost 0."),
+    (:drawn, "It’s a dead heat.", "won 0, drawn 1 and lost 0."),
+    (:lost, "The Reverend takes the morning.", "won 0, drawn 0 and lost 1."),
+  ]
+
+  tab = open_wood()
+  for today in Verdict.all {
+    moves = morning_that_is(today)
+    for (verdict, headline, tally) in endings {
+      open_saved(tab, Visit { wood: 7, moves, saw_odds: true, verdict })
+      expect text(tab, ".verdict h2, .tally") == "{headline} | So far you’ve {tally}"
+      expect text(tab, ".reason").contains("has changed his play") == (verdict != today)
+    }
+  }
 }

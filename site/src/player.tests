@@ -1,7 +1,9 @@
 // Steps and questions that the page tests share. They play wood 7, in which the wind goes from west
 // to north to south-east. Its truffles are at K7, 5 cm down in loam, at B7, 19 cm down in clay, and
 // at C2, 6 cm down in loam.
+import json
 import test_tabs { BrowserTab, TestColor, css, open_blank_tab, wait }
+import ./rules/diary { Diary, Visit }
 
 pub fn open_wood(address: Str = "/?wood=7") -> BrowserTab {
   tab = open_blank_tab()
@@ -9,6 +11,12 @@ pub fn open_wood(address: Str = "/?wood=7") -> BrowserTab {
   tab.set_frame_rate(2)
   tab.visit(address)
   tab
+}
+
+// Opens a morning from a diary that has no other.
+pub fn open_saved(tab: BrowserTab, visit: Visit) {
+  tab.store(:local, "diary", json.encode(Diary { visits: [visit] }), is_heard: false)
+  tab.visit("/?wood={visit.wood}")
 }
 
 // Gives a point of a map in CSS pixels. It's `x` and `y` map units from the middle of a square.
