@@ -23,8 +23,8 @@ claim before Speaker.play(_) { game.save returned true }
 view Page() {
   <main class="dark" on.keydown={commands.press(event)}>
     <Masthead/>
-    if game.debrief is some(review) {
-      <Debrief key={game.wood_number} review={review}/>
+    if game.debrief is some(review) and game.verdict is some(verdict) {
+      <Debrief key={game.wood_number} review={review} verdict={verdict}/>
     } else {
       <Hunting key={game.wood_number}/>
     }

@@ -26,6 +26,7 @@ pub var debrief: Review? = if @hunt.has_gone_home { Review.of(@hunt) } else { no
 
 pub live wood_number = @visit.wood
 pub live saw_odds = @visit.saw_odds
+pub live verdict = @visit.verdict
 pub live record = Record.of(@hunt)
 pub live now = @record.end
 pub live is_over = @hunt.is_over()

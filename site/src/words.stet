@@ -2,7 +2,7 @@
 import ./rules/grid
 import ./rules/hunt { Turn }
 import ./rules/pig { Reaction }
-import ./rules/review { Score }
+import ./rules/review { Score, Verdict }
 import ./rules/situation { Move, Refusal, Situation }
 import ./rules/soil
 
@@ -70,11 +70,20 @@ pub table refusal_text(refusal: Refusal) -> Str {
   :too_late      => "There isn’t enough of the morning left."
 }
 
-pub fn verdict(mine: Score, theirs: Score) -> (Text, Text) {
-  headline = match review.verdict(mine, theirs) {
+// A headline and its reason. The verdict was given when the morning ended, and the rival's score is
+// from his play today, so the two can differ.
+pub fn verdict(given: Verdict, mine: Score, theirs: Score) -> (Text, Text) {
+  headline = match given {
     :won => "You beat the Reverend!"
     :drawn => "It’s a dead heat."
     :lost => "The Reverend takes the morning."
+  }
+
+  if review.verdict(mine, theirs) != given {
+    return (
+      headline,
+      "He has changed his play since. The replay and figures show how he plays now.",
+    )
   }
 
   basket = mine.truffles.with_noun("truffle", "truffles")

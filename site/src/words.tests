@@ -9,13 +9,19 @@ expect [0.0, 0.000001, 0.0099, 0.014, 0.456, 0.996, 1.0].map(percent)
 test "a verdict says what settled it" {
   none_found = Score { truffles: 0, last_find: 0 }
   (early, late) = (Score { truffles: 1, last_find: 9 }, Score { truffles: 1, last_find: 70 })
-  expect verdict(late, none_found)
+  expect verdict(:won, late, none_found)
     == ("You beat the Reverend!", "You found 1 truffle, and he found 0.")
-  expect verdict(none_found, none_found) == ("It’s a dead heat.", "Neither of you found a truffle.")
-  expect verdict(late, early)
+  expect verdict(:drawn, none_found, none_found)
+    == ("It’s a dead heat.", "Neither of you found a truffle.")
+  expect verdict(:lost, late, early)
     == (
       "The Reverend takes the morning.",
       "You each found 1 truffle. You had yours by 7:10, and he had his by 6:09.",
+    )
+  expect verdict(:won, late, early)
+    == (
+      "You beat the Reverend!",
+      "He has changed his play since. The replay and figures show how he plays now.",
     )
 }
 

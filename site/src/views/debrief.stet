@@ -5,7 +5,7 @@ import widgets/toasts
 import ../game
 import ../paint/scene { Scene }
 import ../rules/grid
-import ../rules/review { Record, Review }
+import ../rules/review { Record, Review, Verdict }
 import ../rules/wood { morning_minutes }
 import ../words
 import ./analysis { Comparison, Figures, Opinions }
@@ -28,8 +28,8 @@ action share() {
   }
 }
 
-pub view Debrief(review: Review) {
-  live lines = words.verdict(review.player.score(), review.rival.score())
+pub view Debrief(review: Review, verdict: Verdict) {
+  live lines = words.verdict(verdict, review.player.score(), review.rival.score())
 
   <div class="debrief">
     <header class="verdict">
