@@ -247,3 +247,37 @@ test "whatever the rival would do now, the headline and the tally give the saved
     }
   }
 }
+
+test "a player who digs on until 8:00 in wood 18 gets full marks, and a dead heat" {
+  set_time_limit(120s)
+  tab = open_wood()
+  moves = rivals_moves(18)
+  open_saved(tab, Visit { wood: 18, moves: moves[..moves.size - 1] })
+  dig(tab, "G3", 4)
+  tab.click("See how he did")
+  expect text(tab, ".opinions tr:last-child td")
+    == "7:54 | Dig 4 min at G3 (20%) | Truffle! | The same | 100"
+  expect text(tab, ".verdict h2, .reason")
+    == "It’s a dead heat. | You each found 3 truffles. You had yours by 8:00, and he had his by 8:00."
+}
+
+test "a win over his old play in wood 18 stands, but the same digs lose today" {
+  set_time_limit(120s)
+  tab = open_wood("/?wood=18")
+  dig(tab, "F2", 10)
+  dig(tab, "E2", 6)
+  go_home(tab)
+  expect text(tab, ".verdict h2, .reason")
+    == "The Reverend takes the morning. | You found 2 truffles, and he found 3."
+
+  tab.store(
+    :local,
+    "diary",
+    `{"visits":[{"wood":18,"moves":[{"dig":[16,10]},{"dig":[15,6]}],"saw_odds":true,"verdict":"won"}]}`,
+  )
+  tab.reload()
+  expect text(tab, ".verdict h2, .tally")
+    == "You beat the Reverend! | So far you’ve won 1, drawn 0 and lost 0."
+  expect text(tab, ".reason")
+    == "He has changed his play since. The replay and figures show how he plays now."
+}

@@ -104,3 +104,40 @@ test "with five minutes left in wood 503, he advises a dig, and rates a sniff at
   opinion = judge(Turn { before: hunt.now, move: :sniff(at("K8")), outcome: :reaction(:bored) })
   expect opinion.advice is :dig(_, _) and opinion.rating == 0
 }
+
+fn his_morning(wood: Int) -> Record { Record.of(rivals_hunt(Hunt.in_wood(wood))) }
+
+test "his last dig goes on for as long as the soil and the clock allow" {
+  for (wood, start, move, truffles, end) in [
+    (18, 114, Move.dig(at("G3"), 4), 3, 120),
+    (35, 113, :dig(at("K5"), 5), 3, 119),
+    (4, 112, :dig(at("C1"), 4), 2, 120),
+  ] {
+    morning = his_morning(wood)
+    last = morning.turns.last() else panic("he made no move")
+    expect (last.before.minute, last.move) == (start, move)
+    expect (morning.end.found.size, morning.end.minute) == (truffles, end)
+  }
+
+  expect his_morning(4).turns.last()?.outcome == :empty(24)
+}
+
+// A sniff is written as its square, and a dig as its square and its minutes.
+fn shorthand(record: Record) -> Text {
+  record.turns
+    .map(turn => match turn.move {
+      :sniff(square) => grid.name(square)
+      :dig(square, minutes) => "{grid.name(square)}/{minutes}"
+    })
+    .join(" ")
+}
+
+test "his digs stop short while there's time for another move" {
+  expect shorthand(his_morning(18).until(114))
+    == "F8 D8 B6 D2 F3 F2 G2 E1 F2/4 F2 F2/3 F2/2 F2/2 F2 G4 F4/3 F4 F3 F3/3 F3/3 "
+      + "F3 D1 E2/4 E2/3 I3 G3/4"
+  expect shorthand(his_morning(4242))
+    == "C4 B3/3 B4/3 B5/3 B5 C4/3 C4 B3/1 D2 D2 C1/3 C1 C1/1 B2/3 B2 C1/1 C1 D2/3 "
+      + "F1 H5 H7 H7 F5 F5 H6/3"
+  expect his_morning(4242).score() == Score { truffles: 3, last_find: 107 }
+}
