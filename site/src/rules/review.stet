@@ -5,6 +5,7 @@ import ./hunt { Hunt, Turn }
 import ./pig { Reaction, Scent }
 import ./rival
 import ./situation { Move, Situation }
+import ./soil
 
 // What one hunter did with their morning.
 pub data Record { turns: List<Turn>, end: Situation }
@@ -139,6 +140,11 @@ fn rivals_hunt(take his: Hunt) -> Hunt {
   proved require his.turns.is_empty() and not his.has_gone_home
   claim result.has_the_truffles_of(old his) and not result.now.has_a_move()
   claim every turn in result.turns { turn.move == rival.choose(turn.before) }
+
+  // He never goes home from an empty hole that he had both the soil and the time to deepen.
+  claim if result.turns.last()?.outcome is some(:empty(depth)) {
+    depth == soil.bottom or result.now.minutes_left() == 0
+  }
 
   while rival.choose(his.now) is some(move) {
     decreases his.now.minutes_left()

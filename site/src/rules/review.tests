@@ -1,7 +1,7 @@
 import ./grid { at }
 import ./hunt { plain_hunt }
 import ./pig { Reaction, Scent }
-import ./situation { plain_situation }
+import ./situation { Outcome, plain_situation }
 
 // The moves end at minutes 4, 10, 13 and 25.
 fn short_morning() -> Hunt {
@@ -140,4 +140,28 @@ test "his digs stop short while there's time for another move" {
     == "C4 B3/3 B4/3 B5/3 B5 C4/3 C4 B3/1 D2 D2 C1/3 C1 C1/1 B2/3 B2 C1/1 C1 D2/3 "
       + "F1 H5 H7 H7 F5 F5 H6/3"
   expect his_morning(4242).score() == Score { truffles: 3, last_find: 107 }
+}
+
+type LateMinute = Int where 100 <= it <= 117
+type Millionths = Int where 1 <= it <= 300_000
+
+test "of two digs in one square that leave no time for more, the longer is never rated lower" (
+  minute: LateMinute,
+  pig_at: Square,
+  square: Square,
+  hole: soil.Depth,
+  chance: Millionths,
+) {
+  var before = Situation { ..plain_situation(), minute, pig_at }
+  before.chances[square] = chance
+  before.holes[square] = hole
+  var ratings = List<Int>()
+  for minutes in 1..=(before.longest_dig(square) else 0) {
+    move = Move.dig(square, minutes)
+    if minute + before.cost(move) <= 117 { continue }
+    outcome = Outcome.empty(before.depth_after(square, minutes))
+    ratings.push(judge(Turn { before, move, outcome }).rating)
+  }
+
+  expect ratings == ratings.sorted()
 }
