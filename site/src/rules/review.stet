@@ -94,16 +94,16 @@ pub fn verdict(mine: Score, theirs: Score) -> Verdict {
 
 pub type Rating = Int where 0 <= it <= 100
 
-// What the rival would have done in the player's boots, and what the player's move was worth to
-// him, as a percentage of that.
+// What the rival would have done in the player's boots, and the merit of the player's move, as a
+// percentage of that one's.
 pub data Opinion { turn: Turn, advice: Move, rating: Rating }
 
 pub fn judge(turn: Turn) -> Opinion {
   claim identical(result.turn, turn) and result.advice == rival.choose(turn.before)
 
   advice = rival.choose(turn.before) else panic("a move was made where none was open")
-  best = rival.worth(turn.before, advice)
-  share = if best > 0.0 { rival.worth(turn.before, turn.move) / best } else { 1.0 }
+  best = rival.merit(turn.before, advice)
+  share = if best > 0.0 { rival.merit(turn.before, turn.move) / best } else { 1.0 }
   Opinion { turn, advice, rating: (share * 100.0).round().to_int_clamped(0, 100) }
 }
 
@@ -148,6 +148,9 @@ fn rivals_hunt(take his: Hunt) -> Hunt {
 
   while rival.choose(his.now) is some(move) {
     decreases his.now.minutes_left()
+    invariant if his.turns.last()?.outcome is some(:empty(depth)) {
+      depth == soil.bottom or his.now.minutes_left() == 0 or his.now.has_a_move()
+    }
 
     _ = his.play(move)
   }

@@ -165,3 +165,14 @@ test "of two digs in one square that leave no time for more, the longer is never
 
   expect ratings == ratings.sorted()
 }
+
+// The hole at G3 is 12 cm deep. Of the truffles below that, 2 minutes reach 5 in 9, and 4 reach 8.
+test "at 7:54 in wood 18, a last dig is rated by the truffles that it would reach" {
+  before = his_morning(18).until(114).end
+  ratings = [2, 3, 4].map(minutes => {
+    outcome = Outcome.empty(before.depth_after(at("G3"), minutes))
+    judge(Turn { before, move: :dig(at("G3"), minutes), outcome }).rating
+  })
+
+  expect ratings == [63, 84, 100]
+}

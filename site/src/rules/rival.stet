@@ -1,9 +1,10 @@
 // The calculating rival, whom the page calls the Reverend. He's given a Situation and nothing else,
 // so he can't see the truffles. He makes whichever move is worth the most for each minute that it
-// takes.
+// takes, but doesn't cut his last dig short.
 import ./grid { Square, square_count }
 import ./pig { Reaction, Scent }
 import ./situation { DigMinutes, Move, Situation, tether_minutes }
+import ./soil
 
 // How much he values one bit of information, against one truffle. This and the next were tuned by
 // playing 400 woods.
@@ -19,6 +20,31 @@ pub fn choose(now: Situation) -> Move? {
   claim (result is none) == not now.has_a_move()
   claim if result is some(move) { now.allows(move) }
 
+  // If his favorite is a dig that leaves no time for another move, he digs that square until the
+  // bottom or the end of the morning. Any other favorite he plays as it is.
+  claim if favorite(now) is some(move) {
+    if move is :dig(square, _) and now.minute + now.cost(move) > 117 {
+      result is some(:dig(at, minutes))
+        and at == square
+        and (now.depth_after(at, minutes) == soil.bottom
+          or now.minute + now.cost(:dig(at, minutes)) == 120)
+    } else {
+      result == move
+    }
+  }
+
+  move = try favorite(now)
+  if move is :dig(square, _) and is_last(now, move) {
+    :dig(square, longest_dig(now, square))
+  } else {
+    move
+  }
+}
+
+fn favorite(now: Situation) -> Move? {
+  claim (result is none) == not now.has_a_move()
+  claim if result is some(move) { now.allows(move) }
+
   // No open move is worth more to him.
   claim if result is some(move) {
     every other: Move {
@@ -29,6 +55,15 @@ pub fn choose(now: Situation) -> Move? {
   }
 
   open_moves(now).max_by(move => worth(now, move).ordered_bits())
+}
+
+// Whether the move leaves no time for another, unless it ends early with a truffle.
+fn is_last(now: Situation, move: Move) -> Bool {
+  now.minutes_left() - now.cost(move) < pig.sniff_minutes
+}
+
+fn longest_dig(now: Situation, square: Square) -> DigMinutes {
+  now.longest_dig(square) else panic("there's no digging there")
 }
 
 fn open_moves(now: Situation) -> List<Move> {
@@ -50,8 +85,24 @@ fn open_moves(now: Situation) -> List<Move> {
   (sniffs + digs).filter(move => now.allows(move))
 }
 
+// What he rates an open move by. That's its worth, except that the minutes which a last dig saves
+// are no use. So a square's longest last dig gets the worth of its best, and a shorter one gets a
+// share of that, by the truffles that it would reach.
+pub fn merit(now: Situation, move: Move) -> F64 {
+  :dig(square, minutes) = move else return worth(now, move)
+  if not is_last(now, move) { return worth(now, move) }
+  longest = longest_dig(now, square)
+  var best = 0.0
+  for length in 1..=longest {
+    dig = Move.dig(square, length)
+    if is_last(now, dig) { best = max(best, worth(now, dig)) }
+  }
+
+  best * (now.chance_to_reach(square, minutes) / now.chance_to_reach(square, longest))
+}
+
 // This is in truffles a minute, and counts what the move would teach as well as what it would find.
-pub fn worth(now: Situation, move: Move) -> F64 {
+fn worth(now: Situation, move: Move) -> F64 {
   minutes_after = F64(now.minutes_left() - now.cost(move))
   bit_worth = truffles_a_bit * min(minutes_after / closing_minutes, 1.0)
   match move {
