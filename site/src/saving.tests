@@ -64,6 +64,23 @@ test "a morning that's over is counted, even if the player leaves for a new wood
   expect text(tab, ".tally") == "So far you’ve won 1, drawn 1 and lost 0."
 }
 
+test "a morning that's over is counted once, even if the player opens another address at once" {
+  set_time_limit(120s)
+  tab = open_wood()
+  dig(tab, "K7", 1)
+  dig(tab, "B7", 7)
+  is_over = each(true, false)
+  if is_over { dig(tab, "C2", 1) }
+  tab.visit("/?wood=8")
+  go_home(tab)
+  expect text(tab, ".tally")
+    == "So far you’ve won {if is_over { 1 } else { 0 }}, drawn 0 and lost 1."
+  if is_over {
+    tab.visit("/?wood=7")
+    expect text(tab, ".tally") == "So far you’ve won 1, drawn 0 and lost 1."
+  }
+}
+
 test "however a morning stands, leaving it counts it just if it's over, and with its own verdict" {
   set_time_limit(180s)
   two_finds: List<Move> = [:dig(76, 1), :dig(67, 7)]
