@@ -32,6 +32,9 @@ pub live now = @record.end
 pub live is_over = @hunt.is_over()
 pub live is_under_way = not @record.turns.is_empty() and not @is_over
 
+// A page can be closed at any moment, so a morning has its verdict from the moment that it's over.
+tested claim @is_over == (@verdict is not none)
+
 fn wood_in_address() -> WoodNumber? { WoodNumber.of(try router.query("wood")?.to_int()) }
 
 fn unvisited_wood() -> WoodNumber {

@@ -1,8 +1,9 @@
 // Page tests of reloads, links and other tabs.
 import json
 import test_tabs { BrowserTab, css, wait }
-import ./player { dig, go_home, open_wood, pick, sniff, text }
+import ./player { dig, go_home, open_saved, open_wood, pick, sniff, text }
 import ./rules/diary { Diary, Visit }
+import ./rules/grid
 import ./rules/review { Verdict }
 import ./rules/situation { Move }
 
@@ -100,6 +101,83 @@ test "however a morning stands, leaving it counts it just if it's over, and with
     expect text(tab, ".clock b") == "6:00"
     expect saved_diary(tab).visit_to(7).moves == moves
     expect saved_diary(tab).visit_to(7).verdict == verdict
+  }
+}
+
+// These end with a full basket, with the clock at 8:00, and with two minutes that no move fits in.
+type Ending = full_basket | no_time | too_little_time
+
+fn finished_visit(ending: Ending) -> Visit {
+  (moves, verdict): (List<Move>, Verdict) = match ending {
+    :full_basket => ([:dig(76, 1), :dig(67, 7), :dig(13, 1)], :won)
+    :no_time => (List.filled(40, Move.sniff(82)), :lost)
+    :too_little_time => (List.filled(38, Move.sniff(82)) + [Move.sniff(81)], :lost)
+  }
+
+  Visit { wood: 7, moves, saw_odds: true, verdict }
+}
+
+fn before_the_last_move(visit: Visit) -> Visit {
+  Visit { ..visit, moves: visit.moves[..visit.moves.size - 1], verdict: none }
+}
+
+fn make_last_move(tab: BrowserTab, visit: Visit) {
+  match visit.moves.last() else panic("the morning has no moves") {
+    :sniff(square) => sniff(tab, grid.name(square))
+    :dig(square, minutes) => dig(tab, grid.name(square), minutes)
+  }
+}
+
+test "however a morning ends, it's counted before anything is pressed, and not again after" {
+  set_time_limit(180s)
+  visit = finished_visit(each(Ending.all))
+  tab = open_wood()
+  open_saved(tab, before_the_last_move(visit))
+  expect saved_diary(tab).visit_to(7).verdict is none
+  make_last_move(tab, visit)
+  expect saved_diary(tab).visits == [visit]
+  tab.click("See how he did")
+  expect saved_diary(tab).visits == [visit]
+}
+
+test "a tab that's closed on a finished morning leaves it counted" {
+  set_time_limit(120s)
+  visit = finished_visit(:full_basket)
+  tab = open_wood()
+  open_saved(tab, before_the_last_move(visit))
+  make_last_move(tab, visit)
+  tab.close()
+  expect text(open_wood(), ".tally") == "So far you’ve won 1, drawn 0 and lost 0."
+}
+
+test "a morning that was saved as over, but with no verdict, is counted once it's opened" {
+  set_time_limit(180s)
+  visit = finished_visit(each(Ending.all))
+  tab = open_wood()
+  open_saved(tab, Visit { ..visit, verdict: none })
+  expect saved_diary(tab).visits == [visit] and tab.is_visible("See how he did")
+}
+
+test "a morning that's over is counted when a tab of the older page saves it with no verdict" {
+  visit = finished_visit(:full_basket)
+  tab = open_wood()
+  tab.store(:local, "diary", json.encode(Diary { visits: [Visit { ..visit, verdict: none }] }))
+  expect saved_diary(tab).visits == [visit] and tab.is_visible("See how he did")
+}
+
+test "two tabs that finish a morning together count it once, and each offers the review" {
+  set_time_limit(120s)
+  visit = finished_visit(:full_basket)
+  one = open_wood()
+  open_saved(one, before_the_last_move(visit))
+  other = open_wood()
+  pick(other, "A1")
+  other.click("Sniff")
+  make_last_move(one, visit)
+  expect saved_diary(one).visits == [visit]
+  for tab in [one, other] {
+    tab.click("See how he did")
+    expect text(tab, ".tally") == "So far you’ve won 1, drawn 0 and lost 0."
   }
 }
 
