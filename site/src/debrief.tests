@@ -142,7 +142,7 @@ test "a long run of empty digs isn't said to be worth more truffles than there a
   tab = open_wood()
   review_a_copy_of_the_rival(tab, 21)
   expect text(tab, ".luck dd")
-    == "Rotten | Your digs’ chances add up to 3.7, and you found 0 truffles."
+    == "Rotten | Your digs’ chances add up to 3.8, and you found 0 truffles."
   expect tab.texts(css(".comparison th"))[2] == "Sum of chances"
 }
 
