@@ -21,8 +21,10 @@ var hunt = @visit.replay()
 // The move that the pig is busy with.
 pub var doing: Move? = none
 
-// It's none until the player has gone home.
-pub var debrief: Review? = if @hunt.has_gone_home { Review.of(@hunt) } else { none }
+// There's a review once the morning is over, but it isn't shown until the player has gone home.
+live review = Review.of(@hunt)
+var shows_review = @hunt.has_gone_home
+pub live debrief = if @shows_review { @review } else { none }
 
 pub live wood_number = @visit.wood
 pub live saw_odds = @visit.saw_odds
@@ -60,6 +62,13 @@ task note_a_look_at_the_odds {
   save()
 }
 
+// An earlier version of the page may have saved a morning that's over without its verdict.
+task count_an_old_morning {
+  restart on @visit
+
+  if @is_over and @verdict is none { save() }
+}
+
 // The outcome is only settled once the pig has walked there and done her work. A second press in
 // the meantime is dropped, so a double click can't spend the minutes twice.
 pub action make(move: Move) {
@@ -79,18 +88,17 @@ fn call_off_move() {
   @doing = none
 }
 
-// Ends the morning, if it isn't over already, and sends the rival round the same wood.
+// Ends the morning, if it isn't over already, and shows how the rival did in the same wood.
 pub fn go_home() {
   call_off_move()
   @hunt.go_home()
-  @debrief = Review.of(@hunt)
-  @visit.verdict = @debrief?.verdict()
+  @shows_review = true
   save()
 }
 
-// A morning that's over counts, whether or not the player stays to see how the rival did.
+// Both ways on from a finished morning save it again, in case storage was full when it ended.
 pub fn go_to_new_wood() {
-  if @is_over and @debrief is none { go_home() }
+  if @is_over and not @shows_review { save() }
   open(Visit { wood: unvisited_wood() })
 }
 
@@ -110,14 +118,18 @@ fn catch_up() {
 fn open(take visit: Visit) {
   call_off_move()
   @hunt = visit.replay()
-  @debrief = if @hunt.has_gone_home { Review.of(@hunt) } else { none }
   @visit = visit
+
+  // If another tab has played the morning to its end, this one also offers to see how he did.
+  @shows_review = @hunt.has_gone_home and (@shows_review or @now.has_a_move())
 }
 
 // A tab that was frozen may not have heard what another did in this wood, so it goes by what the
 // diary has afterward. Returns false if its own morning was dropped. It's public for the claim in
 // app.stet.
 pub fn save() -> ignorable Bool {
+  // A verdict is saved with the move that ends the morning, and is never given again.
+  if @verdict is none { @visit.verdict = @review?.verdict() }
   latest = @visit
   is_taken = @saved.change(it => it.write(latest))
   catch_up()

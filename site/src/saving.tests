@@ -150,6 +150,18 @@ test "a tab that's closed on a finished morning leaves it counted" {
   expect text(open_wood(), ".tally") == "So far you’ve won 1, drawn 0 and lost 0."
 }
 
+test "a morning that ends while storage is full is counted at the next press, if there's room" {
+  set_time_limit(120s)
+  visit = finished_visit(:full_basket)
+  tab = open_wood()
+  open_saved(tab, before_the_last_move(visit))
+  tab.set_storage_full(true)
+  make_last_move(tab, visit)
+  tab.set_storage_full(false)
+  tab.click(each("See how he did", "New wood"))
+  expect saved_diary(tab).visits == [visit]
+}
+
 test "a morning that was saved as over, but with no verdict, is counted once it's opened" {
   set_time_limit(180s)
   visit = finished_visit(each(Ending.all))

@@ -8,7 +8,7 @@ import ./situation { Move }
 pub const wood_count = 99_999
 pub type WoodNumber = Int where 1 <= it <= wood_count
 
-// The verdict is none until the player has gone home.
+// The verdict is none until the morning is over.
 pub data Visit {
   wood: WoodNumber,
   moves: List<Move> = [],
@@ -75,7 +75,7 @@ pub fn Diary.write(edit self, take visit: Visit) -> Bool {
   carries_on
 }
 
-// The wood that the player was last in, unless they've gone home from it.
+// The wood that the player was last in, unless its morning is over.
 pub fn Diary.unfinished_wood(self) -> WoodNumber? {
   last = try @visits.last()
   if last.verdict is none { last.wood } else { none }
