@@ -24,6 +24,12 @@ test "a reload, or a visit with no wood in its address, carries on with the same
   expect tab.address().ends_with("?wood=7")
 }
 
+test "a link to wood 100000 says that there's no such wood, and which one has opened" {
+  tab = open_wood("/?wood=100000")
+  expect text(tab, ".wood-number") == "Wood 25801"
+  expect tab.is_visible("There’s no such wood. Woods run from 1 to 99,999, and this is wood 25801.")
+}
+
 test "a new wood asks first, calls off the move that's under way, and starts afresh" {
   tab = open_wood()
   sniff(tab, "K7")
