@@ -24,10 +24,40 @@ test "a reload, or a visit with no wood in its address, carries on with the same
   expect tab.address().ends_with("?wood=7")
 }
 
+fn no_such_wood(opened: Int) -> Text {
+  "There’s no such wood. Woods run from 1 to 99,999, and this is wood {opened}."
+}
+
 test "a link to wood 100000 says that there's no such wood, and which one has opened" {
   tab = open_wood("/?wood=100000")
   expect text(tab, ".wood-number") == "Wood 25801"
-  expect tab.is_visible("There’s no such wood. Woods run from 1 to 99,999, and this is wood 25801.")
+  expect tab.is_visible(no_such_wood(25801))
+}
+
+test "a link either opens the wood that it names, or says which has opened instead" {
+  set_time_limit(180s)
+  tab = open_wood()
+  sniff(tab, "K7")
+  for name in ["0", "100000", "-7", "abc", "7x", "7.5", "", "99999999999999999999"] {
+    tab.visit("/?wood={name}")
+    expect text(tab, ".wood-number") == "Wood 7" and tab.is_visible(no_such_wood(7))
+  }
+
+  for (address, wood) in [("/", 7), ("/?from=ann", 7), ("/?wood=1", 1), ("/?wood=99999", 99999)] {
+    tab.visit(address)
+    expect text(tab, ".wood-number") == "Wood {wood}" and not tab.screen().contains("no such wood")
+  }
+}
+
+test "the notice of a bad link shows over a review too, and stays until its wood is left" {
+  set_time_limit(120s)
+  tab = open_wood("/?wood=abc")
+  wait(30s)
+  go_home(tab)
+  expect tab.is_visible(no_such_wood(25801))
+  tab.click("Hunt another wood")
+  wait(1s)
+  expect not tab.screen().contains("no such wood")
 }
 
 test "a new wood asks first, calls off the move that's under way, and starts afresh" {
