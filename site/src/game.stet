@@ -1,6 +1,7 @@
 // The morning that's being played, which is saved after every move.
 import router
 import storage
+import widgets/toasts
 import ./rules/diary { Diary, Visit, WoodNumber, wood_count }
 import ./rules/grid
 import ./rules/review { Record, Review }
@@ -17,6 +18,9 @@ pub live past = @saved.value
 
 var visit = @past.visit_to(wood_in_address() else @past.unfinished_wood() else unvisited_wood())
 var hunt = @visit.replay()
+
+// The wood that opened in place of one that doesn't exist, if the address named such a one.
+var stand_in: WoodNumber? = if router.query("wood") is not none and wood_in_address() is none { @visit.wood } else { none }
 
 // The move that the pig is busy with.
 pub var doing: Move? = none
@@ -51,6 +55,14 @@ task show_wood_in_address {
   restart on @wood_number
 
   router.replace("?wood={@wood_number}")
+}
+
+// A toast that has a button goes when its task stops, so this never names a wood that's been left.
+task warn_of_a_bad_link {
+  run while @stand_in == @wood_number
+
+  notice = "There’s no such wood. Woods run from 1 to {wood_count.with_commas()}, and this is wood {@wood_number}."
+  _ = await toasts.show_with_button(notice, "OK", kind: :warning, duration: 0s)
 }
 
 // A morning counts as played by instinct unless the odds were on show at some point after its first
