@@ -44,6 +44,14 @@ test "the arrow keys move the aim, and stop at the edge" {
   expect text(tab, ".square-name") == "G6"
 }
 
+test "Alt+Left is the browser's Back key, and leaves the aim where it is" {
+  tab = open_wood()
+  tab.press_in(css(".picker"), "alt+left")
+  expect text(tab, ".square-name") == "F8"
+  tab.press_in(css(".picker"), "left")
+  expect text(tab, ".square-name") == "E8"
+}
+
 test "the fan is drawn upwind, and is brighter close by" {
   tab = open_wood()
   wait(1s)
