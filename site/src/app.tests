@@ -1,4 +1,4 @@
-import test_tabs { css, open_blank_tab, wait }
+import test_tabs { becomes_true, css, open_blank_tab, wait }
 import ./player { color, dig, go_home, open_wood, pick, sniff, text }
 
 with test_tabs
@@ -50,6 +50,31 @@ test "Alt+Left is the browser's Back key, and leaves the aim where it is" {
   expect text(tab, ".square-name") == "F8"
   tab.press_in(css(".picker"), "left")
   expect text(tab, ".square-name") == "E8"
+}
+
+test "no arrow moves the aim with Alt, Ctrl or Meta held, though one with Shift does" {
+  set_time_limit(120s)
+  tab = open_wood()
+  tab.press_in(css(".picker"), "shift+up")
+  for held in ["alt", "ctrl", "meta", "ctrl+alt", "alt+shift"] {
+    for arrow in ["left", "right", "up", "down"] {
+      tab.press_in(css(".picker"), "{held}+{arrow}")
+      expect text(tab, ".square-name") == "F7"
+    }
+  }
+}
+
+// A test's browser has no Back key, but Alt+Down scrolls it by a page unless that's prevented.
+test "the browser acts on an arrow with Alt held, but not on a plain one" {
+  tab = open_wood()
+  tab.resize(360, 400)
+  tab.focus(css(".picker"))
+  top = tab.bounding_box(css("h1")).y
+  tab.press("down")
+  wait(2s)
+  expect tab.bounding_box(css("h1")).y == top
+  tab.press("alt+down")
+  expect becomes_true(10s, () => tab.bounding_box(css("h1")).y < top)
 }
 
 test "the fan is drawn upwind, and is brighter close by" {

@@ -11,6 +11,9 @@ import ./morning { MorningBar }
 import ./notebook { Notebook, OddsSwitch }
 
 fn step(event: KeyEvent) {
+  // A key with Alt, Ctrl or Meta held belongs to the browser, as Alt+Left does for Back.
+  claim if event.alt or event.ctrl or event.meta { aim.point_at never called }
+
   (east, south) = match event.key {
     "ArrowLeft" => (-1, 0)
     "ArrowRight" => (1, 0)
