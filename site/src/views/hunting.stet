@@ -14,6 +14,7 @@ fn step(event: KeyEvent) {
   // A key with Alt, Ctrl or Meta held belongs to the browser, as Alt+Left does for Back.
   claim if event.alt or event.ctrl or event.meta { aim.point_at never called }
 
+  if event.alt or event.ctrl or event.meta { return }
   (east, south) = match event.key {
     "ArrowLeft" => (-1, 0)
     "ArrowRight" => (1, 0)
