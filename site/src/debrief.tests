@@ -146,6 +146,27 @@ test "a long run of empty digs isn't said to be worth more truffles than there a
   expect tab.texts(css(".comparison th"))[2] == "Sum of chances"
 }
 
+test "a find against long odds isn't called impossible" {
+  set_time_limit(120s)
+  tab = open_wood("/?wood=4242")
+  sniff(tab, "F6")
+  sniff(tab, "D5")
+  dig(tab, "D2", 3)
+  go_home(tab)
+  expect text(tab, ".luck dd")
+    == "Good | Your digs’ chances add up to less than 0.1, and you found 1 truffle."
+  expect text(tab, ".comparison td").starts_with("You | 1 | <0.1 | ")
+}
+
+test "the chances of no digs add up to 0.0" {
+  tab = open_wood()
+  sniff(tab, "F8")
+  go_home(tab)
+  expect text(tab, ".luck dd")
+    == "About fair | Your digs’ chances add up to 0.0, and you found 0 truffles."
+  expect text(tab, ".comparison td").starts_with("You | 0 | 0.0 | ")
+}
+
 // In the last three of these woods, the digs' chances add up to more than three.
 test "wherever a review gives a number of truffles, the wood has that many" {
   set_time_limit(180s)
