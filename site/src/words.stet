@@ -22,6 +22,13 @@ pub fn percent(chance: F64) -> Text {
   "{(chance * 100.0).round().to_int_clamped(1, 99)}%"
 }
 
+// Nor does it make digs that had a chance look as if they had none.
+pub fn sum_of_chances(sum: F64) -> Text {
+  claim if sum > 0.0 { result != "0.0" }
+
+  sum.to_fixed(1)
+}
+
 pub fn move_text(move: Move) -> Text {
   match move {
     :sniff(square) => "Sniff at {grid.name(square)}"

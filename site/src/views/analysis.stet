@@ -26,7 +26,7 @@ pub view Figures(review: Review) {
       <dt>"Your luck"</dt>
       <dd class="figure">{words.luck(F64(@found) - @chances)}</dd>
       <dd>
-        "Your digs’ chances add up to {@chances.to_fixed(1)}, "
+        "Your digs’ chances add up to {words.sum_of_chances(@chances)}, "
         "and you found {@found.with_noun("truffle", "truffles")}."
       </dd>
     </div>
@@ -60,7 +60,7 @@ fn totals(hunter: Str, record: Record) -> Totals {
   Totals {
     hunter,
     found: record.end.found.size,
-    chances: record.sum_of_chances().to_fixed(1),
+    chances: words.sum_of_chances(record.sum_of_chances()),
     sniffs: record.sniff_count(),
     empty_digs: record.empty_dig_count(),
     walking: record.walking_minutes(),
