@@ -26,7 +26,8 @@ pub fn percent(chance: F64) -> Text {
 pub fn sum_of_chances(sum: F64) -> Text {
   claim if sum > 0.0 { result != "0.0" }
 
-  sum.to_fixed(1)
+  rounded = sum.to_fixed(1)
+  if sum > 0.0 and rounded == "0.0" { "<0.1" } else { rounded }
 }
 
 pub fn move_text(move: Move) -> Text {

@@ -8,6 +8,7 @@ import ./notebook { OutcomeLabel }
 
 pub view Figures(review: Review) {
   live chances = review.player.sum_of_chances()
+  live chances_in_words = words.sum_of_chances(@chances).replace("<", "less than ")
   live found = review.player.end.found.size
   live missed = review.slip_count(:missed_scent)
   live false_alarms = review.slip_count(:false_alarm)
@@ -26,7 +27,7 @@ pub view Figures(review: Review) {
       <dt>"Your luck"</dt>
       <dd class="figure">{words.luck(F64(@found) - @chances)}</dd>
       <dd>
-        "Your digs’ chances add up to {words.sum_of_chances(@chances)}, "
+        "Your digs’ chances add up to {@chances_in_words}, "
         "and you found {@found.with_noun("truffle", "truffles")}."
       </dd>
     </div>
