@@ -31,6 +31,19 @@ test "the hints count from where the pig stands, and from the hole that's alread
   expect text(tab, ".walk, .sniff .cost") == "2 min walk | 5 min"
 }
 
+test "a sniff's hint doesn't count trunks, or holes that are dug to the bottom" {
+  set_time_limit(120s)
+  tab = open_wood("/?wood=4242")
+
+  // The fan has 14 squares, of which A4 and C5 are trunks.
+  for (minutes, count) in [(0, 12), (3, 12), (2, 11)] {
+    if minutes > 0 { dig(tab, "B5", minutes) }
+    pick(tab, "D5")
+    expect text(tab, ".sniff .hint")
+      == "Covers {count} squares that could hide a truffle, into the west wind."
+  }
+}
+
 test "the keys to the trees and to the marks say what each means" {
   tab = open_wood()
   expect text(tab, ".trees li") == "Oak best | Hazel good | Birch slight | Pine no help"
