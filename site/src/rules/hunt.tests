@@ -177,3 +177,21 @@ test "the odds match the slow model after any moves in any wood" (number: u32, s
 
   expect millionths_from_model(hunt) < 2.0
 }
+
+test "a sniff is said to cover just the squares of its fan that the odds still allow" (
+  wood_number: u16,
+  digs: List<(Square, Bool)>,
+) {
+  set_time_limit(120s)
+  var hunt = Hunt.in_wood(wood_number)
+  for (square, is_long) in digs {
+    longest = hunt.now.longest_dig(square) else continue
+    _ = hunt.play(:dig(square, if is_long { longest } else { 1 }))
+  }
+
+  now = hunt.now
+  for nose in grid.all_squares() {
+    expect now.squares_covered(nose)
+      == now.best_bets().count(square => now.wind().carries(square, nose) != :nothing)
+  }
+}

@@ -84,6 +84,11 @@ pub fn Situation.is_open(self, square: Square) -> Bool {
   @wood.tree_at(square) is none and not @found.has(square) and @holes[square] < soil.bottom
 }
 
+// How many squares of a sniff's fan could still hide a truffle.
+pub fn Situation.squares_covered(self, nose: Square) -> Size {
+  @fan(nose).count(scent => scent != :nothing)
+}
+
 pub fn Situation.depth_after(self, square: Square, minutes: DigMinutes) -> Depth {
   @wood.soils[square].depth_after(@holes[square], minutes)
 }

@@ -71,7 +71,7 @@ pub view Ending() {
 }
 
 view SniffChoice() {
-  live squares = game.now.fan(aim.square).count(scent => scent != :nothing)
+  live squares = game.now.squares_covered(aim.square)
 
   <div class="choice sniff">
     <MoveButton move={aim.sniff} label="Sniff" shortcut="S"><Icon name={icons.wind}/></MoveButton>
