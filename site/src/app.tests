@@ -8,7 +8,8 @@ test "picking a square shows its soil, its odds and what each move would cost" {
   pick(tab, "J3")
   expect text(tab, ".square-name, .ground, .walk, .chance b") == "J3 | Heavy clay | 3 min walk | 7%"
   expect text(tab, ".cost") == "6 min | 11 min"
-  expect text(tab, ".sniff .hint") == "Covers 14 squares, into the west wind."
+  expect text(tab, ".sniff .hint")
+    == "Covers 13 squares that could hide a truffle, into the west wind."
   expect tab.value("Minutes of digging") == "6"
   tab.type("Minutes of digging", "5")
   expect text(tab, ".dig .cost") == "10 min"
@@ -171,10 +172,12 @@ test "the wind shifts when the forecast says, and the fan turns with it" {
   dig(tab, "A1", 15)
   dig(tab, "B1", 15)
   expect text(tab, ".clock b, .forecast [aria-current]") == "6:39 | 6:00 west wind"
-  expect text(tab, ".sniff .hint") == "Covers 3 squares, into the west wind."
+  expect text(tab, ".sniff .hint")
+    == "Covers 1 square that could hide a truffle, into the west wind."
   sniff(tab, "B1")
   expect text(tab, ".clock b, .forecast [aria-current]") == "6:42 | 6:40 north wind"
-  expect text(tab, ".sniff .hint") == "Covers 1 square, into the north wind."
+  expect text(tab, ".sniff .hint")
+    == "Covers 0 squares that could hide a truffle, into the north wind."
   expect text(tab, ".report strong") == "The wind has shifted to the north."
   sniff(tab, "B1")
   expect tab.count(css(".report strong")) == 0

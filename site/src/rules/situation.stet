@@ -86,7 +86,8 @@ pub fn Situation.is_open(self, square: Square) -> Bool {
 
 // How many squares of a sniff's fan could still hide a truffle.
 pub fn Situation.squares_covered(self, nose: Square) -> Size {
-  @fan(nose).count(scent => scent != :nothing)
+  fan = @fan(nose)
+  grid.all_squares().count(square => fan[square] != :nothing and @is_open(square))
 }
 
 pub fn Situation.depth_after(self, square: Square, minutes: DigMinutes) -> Depth {

@@ -79,7 +79,8 @@ view SniffChoice() {
       if game.now.refusal(aim.sniff) is some(refusal) {
         {words.refusal_text(refusal)}
       } else {
-        "Covers {@squares.with_noun("square", "squares")}, into the {game.now.wind().label} wind."
+        "Covers {@squares.with_noun("square", "squares")} that could hide a truffle, "
+        "into the {game.now.wind().label} wind."
       }
     </p>
   </div>
