@@ -8,6 +8,7 @@ import widgets/dialog
 import widgets/toasts
 import ./commands
 import ./game
+import ./paint/pen { CanvasScribe, Scribe }
 import ./sound { BrowserSpeaker, Speaker }
 import ./views/debrief { Debrief }
 import ./views/hunting { Hunting }
@@ -16,6 +17,7 @@ import ./views/masthead { Masthead }
 const config = site.Config { base: "./" }
 
 with Speaker = BrowserSpeaker {}
+with Scribe = CanvasScribe {}
 
 // A sound tells what a move found, so it's only played once the diary has taken the move.
 claim before Speaker.play(_) { game.save returned true }

@@ -65,6 +65,17 @@ fn trace_path(pen: Pen, points: [(F64, F64)]) {
   for (x, y) in points { pen.line_to(x, y) }
 }
 
+// Tests put a scribe of their own in the canvas's place, to read what's written and where.
+pub port Scribe {
+  fill_text(pen: Pen, text: Str, x: F64, y: F64)
+}
+
+pub data CanvasScribe {}
+
+pub CanvasScribe is Scribe {
+  fn fill_text(self, pen: Pen, text: Str, x: F64, y: F64) { pen.fill_text(text, x, y) }
+}
+
 // Writes centered text, with an outline if it has to be read against any ground.
 pub fn write(pen: Pen, text: Str, color: Str, x: F64, y: F64, size: F64, outline: Str? = none) {
   pen.font = "700 {size}px system-ui, sans-serif"
@@ -78,5 +89,5 @@ pub fn write(pen: Pen, text: Str, color: Str, x: F64, y: F64, size: F64, outline
   }
 
   pen.fill_style = color
-  pen.fill_text(text, x, y)
+  Scribe.fill_text(pen, text, x, y)
 }
