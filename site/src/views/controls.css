@@ -23,8 +23,7 @@ kbd { border: 1px solid rgb(0 0 0 / 0.3); background: none; color: inherit; box-
 .minutes { display: flex; align-items: center; gap: 8px; font-variant-numeric: tabular-nums }
 .minutes input { flex: 1; min-width: 0; accent-color: var(--tone) }
 .minutes span { width: 3.3em; text-align: right; white-space: nowrap }
-.hint { margin: 0; font-size: 0.82rem; line-height: 1.35; color: var(--muted-foreground) }
-.dig .hint { min-height: 2.7em }
+.hint { min-height: 2.7em; margin: 0; font-size: 0.82rem; line-height: 1.35; color: var(--muted-foreground) }
 
 .ending { --tone: var(--gold); display: grid; gap: 10px; padding: 18px; border-radius: 14px; background: var(--card) }
 .ending h2 { margin: 0; font-size: 1.3rem; color: var(--gold) }
