@@ -8,6 +8,7 @@ import ./rules/review { Record, Review }
 import ./rules/situation { Move }
 import ./settings
 import ./sound
+import ./words
 
 // How long the page takes to show a minute's walk, and a sniff or a dig.
 const walking_pace = 250ms
@@ -20,7 +21,7 @@ var visit = @past.visit_to(wood_in_address() else @past.unfinished_wood() else u
 var hunt = @visit.replay()
 
 // The wood that opened in place of one that doesn't exist, if the address named such a one.
-var stand_in: WoodNumber? = if router.query("wood") is not none and wood_in_address() is none { @visit.wood } else { none }
+var stand_in: WoodNumber? = if is_link_bad() { @visit.wood } else { none }
 
 // The move that the pig is busy with.
 pub var doing: Move? = none
@@ -43,6 +44,8 @@ tested claim @is_over == (@verdict is not none)
 
 fn wood_in_address() -> WoodNumber? { WoodNumber.of(try router.query("wood")?.to_int()) }
 
+fn is_link_bad() -> Bool { router.query("wood") is not none and wood_in_address() is none }
+
 fn unvisited_wood() -> WoodNumber {
   loop {
     number = 1 + Random.below(wood_count)
@@ -61,8 +64,7 @@ task show_wood_in_address {
 task warn_of_a_bad_link {
   run while @stand_in == @wood_number
 
-  notice = "There’s no such wood. Woods run from 1 to {wood_count.with_commas()}, and this is wood {@wood_number}."
-  _ = await toasts.show_with_button(notice, "OK", kind: :warning, duration: 0s)
+  _ = await toasts.show_with_button(words.no_such_wood(@wood_number), "OK", kind: :warning, duration: 0s)
 }
 
 // A morning counts as played by instinct unless the odds were on show at some point after its first

@@ -1,4 +1,5 @@
 // How the page puts times, chances and moves into words.
+import ./rules/diary { WoodNumber, wood_count }
 import ./rules/grid
 import ./rules/hunt { Turn }
 import ./rules/pig { Reaction }
@@ -22,7 +23,7 @@ pub fn percent(chance: F64) -> Text {
   "{(chance * 100.0).round().to_int_clamped(1, 99)}%"
 }
 
-// Nor does it make digs that had a chance look as if they had none.
+// Rounding never makes digs that had a chance look as if they had none.
 pub fn sum_of_chances(sum: F64) -> Text {
   claim if sum > 0.0 { result != "0.0" }
 
@@ -76,6 +77,10 @@ pub table refusal_text(refusal: Refusal) -> Str {
   :dug_out       => "This hole is dug to the bottom."
   :too_deep      => "No truffle lies that deep."
   :too_late      => "There isn’t enough of the morning left."
+}
+
+pub fn no_such_wood(opened: WoodNumber) -> Text {
+  "There’s no such wood. Woods run from 1 to {wood_count.with_commas()}, and this is wood {opened}."
 }
 
 // A headline and its reason. The verdict was given when the morning ended, and the rival's score is
