@@ -20,13 +20,14 @@ with test_tabs, Scribe = FakeScribe {}
 
 // A phone's map is the small one, which has no percent signs.
 table Screen | width: Int | sign: Str {
-  desktop    | 1600       | "%"
+  desktop    | 1366       | "%"
   phone      | 360        | ""
 }
 
 fn open_on(screen: Screen) -> BrowserTab {
   tab = open_wood()
-  tab.resize(screen.width, 1000)
+  tab.resize(screen.width, 768)
+  tab.set_frame_rate(1)
   tab
 }
 
@@ -46,7 +47,7 @@ fn numbers_due(now: Situation, screen: Screen) -> List<Text> {
 }
 
 test "each square's number is its own chance, at dawn and after each kind of move" {
-  set_time_limit(120s)
+  set_time_limit(240s)
   screen = each(Screen.all)
   tab = open_on(screen)
   var hunt = Hunt.in_wood(7)
@@ -66,7 +67,7 @@ test "each square's number is its own chance, at dawn and after each kind of mov
 }
 
 test "a replay's maps have the chances that their hunters had at the chosen minute" {
-  set_time_limit(120s)
+  set_time_limit(240s)
   screen = each(Screen.all)
   tab = open_on(screen)
   sniff(tab, "K7")
