@@ -44,7 +44,9 @@ tested claim @is_over == (@verdict is not none)
 
 fn wood_in_address() -> WoodNumber? { WoodNumber.of(try router.query("wood")?.to_int()) }
 
-fn is_link_bad() -> Bool { router.query("wood") is not none and wood_in_address() is none }
+fn is_link_bad() -> Bool {
+  router.query("wood") is not none and wood_in_address() is none
+}
 
 fn unvisited_wood() -> WoodNumber {
   loop {
@@ -64,7 +66,12 @@ task show_wood_in_address {
 task warn_of_a_bad_link {
   run while @stand_in == @wood_number
 
-  _ = await toasts.show_with_button(words.no_such_wood(@wood_number), "OK", kind: :warning, duration: 0s)
+  _ = await toasts.show_with_button(
+    words.no_such_wood(@wood_number),
+    "OK",
+    kind: :warning,
+    duration: 0s,
+  )
 }
 
 // A morning counts as played by instinct unless the odds were on show at some point after its first
