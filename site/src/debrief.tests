@@ -127,7 +127,7 @@ test "the figures and the tables add up the morning" {
 }
 
 fn rivals_moves(wood: WoodNumber) -> List<Move> {
-  var hunt = Hunt.in_wood(wood)
+  var hunt = Hunt.in_wood(wood, :clover)
   while rival.choose(hunt.now) is some(move) { _ = hunt.play(move) }
   hunt.turns.map(turn => turn.move)
 }

@@ -50,7 +50,7 @@ test "each square's number is its own chance, at dawn and after each kind of mov
   set_time_limit(240s)
   screen = each(Screen.all)
   tab = open_on(screen)
-  var hunt = Hunt.in_wood(7)
+  var hunt = Hunt.in_wood(7, :clover)
   expect numbers_drawn().has("D7 11{screen.sign}")
   expect numbers_drawn() == numbers_due(hunt.now, screen)
 
@@ -74,7 +74,7 @@ test "a replay's maps have the chances that their hunters had at the chosen minu
   go_home(tab)
   tab.type("Time of the morning", "20")
 
-  var hunt = Hunt.in_wood(7)
+  var hunt = Hunt.in_wood(7, :clover)
   _ = hunt.play(:sniff(at("K7")))
   hunt.go_home()
   his = Review.of(hunt)?.rival else panic("the morning is over")

@@ -1,6 +1,6 @@
 // What a hunter can learn, and how likely each way of hiding the truffles makes it.
 import ./grid { Square, square_count }
-import ./pig { Reaction, Scent }
+import ./pig { Pig, Reaction, Scent }
 import ./soil { Depth }
 import ./weight { Factor }
 
@@ -23,7 +23,7 @@ pub fn Layout.scent_in(self, fan: Fan) -> Scent {
 }
 
 pub type Clue =
-  | sniff(fan: Fan, reaction: Reaction)
+  | sniff(pig: Pig, fan: Fan, reaction: Reaction)
   | empty_hole(square: Square, from: Depth, to: Depth)
   | truffle(square: Square)
 
@@ -31,7 +31,7 @@ pub type Clue =
 // matter, so each kind of clue has a scale of its own.
 pub fn Clue.likelihood(self, layout: Layout) -> Factor {
   match self {
-    :sniff(fan, reaction) => pig.rate(layout.scent_in(fan), reaction)
+    :sniff(pig, fan, reaction) => pig.rate(layout.scent_in(fan), reaction)
     :empty_hole(square, from, to) => soil.deeper_than(if layout.has(square) { to } else { from })
     :truffle(square) => if layout.has(square) { 1 } else { 0 }
   }

@@ -19,10 +19,10 @@ pub data Visit {
 pub fn Visit.replay(self) -> Hunt {
   claim never panics
   claim terminates
-  claim result.has_the_truffles_of(Hunt.in_wood(@wood))
+  claim result.has_the_truffles_of(Hunt.in_wood(@wood, :clover))
   claim result.has_gone_home == (@verdict is not none)
 
-  var hunt = Hunt.in_wood(@wood)
+  var hunt = Hunt.in_wood(@wood, :clover)
   for move in @moves { _ = hunt.play(move) }
 
   if @verdict is not none { hunt.go_home() }

@@ -17,7 +17,7 @@ test "a morning that's saved and opened again is the same morning" (
   moves: List<Move>,
 ) {
   set_time_limit(120s)
-  var hunt = Hunt.in_wood(wood), diary = Diary {}
+  var hunt = Hunt.in_wood(wood, :clover), diary = Diary {}
   for move in moves { _ = hunt.play(move) }
   expect diary.write(Visit { wood, moves: hunt.turns.map(turn => turn.move) })
   expect Record.of(json.decode<Diary>(json.encode(diary)).visit_to(wood).replay())

@@ -4,7 +4,7 @@ import ./bayes
 import ./clue { Layout }
 import ./grid { Square }
 import ./odds { Odds, certain }
-import ./pig { Scent }
+import ./pig { Pig, Scent }
 import ./secret { Secret }
 import ./situation { Move, Outcome, Situation }
 import ./soil
@@ -38,6 +38,9 @@ pub type Hunt {
   claim every turn in @turns { turn.before.allows(turn.move) }
   claim every i, turn in @turns { turn.is_honest(@secret, @turns[..i]) }
 
+  // One pig does the whole morning.
+  claim every turn in @turns { turn.before.pig == @now.pig }
+
   // The odds have this wood's trees and one clue for each turn, which says just what that turn did.
   claim identical(@odds.wood, @now.wood) and @odds.clues.size == @turns.size
   claim every i, turn in @turns {
@@ -68,22 +71,22 @@ pub type Hunt {
     every earlier in 0..later { @now.found[earlier] != @now.found[later] }
   }
 
-pub fn Hunt.new(take wood: Wood, take secret: Secret) -> Hunt {
+pub fn Hunt.new(take wood: Wood, take secret: Secret, pig: Pig) -> Hunt {
   odds = Odds(wood)
   if not odds.allows(secret.layout) { panic("a truffle can't grow there") }
-  Hunt { now: Situation { wood, chances: odds.chances() }, secret, odds }
+  Hunt { now: Situation { wood, pig, chances: odds.chances() }, secret, odds }
 }
 
 // The same number always gives the same wood, truffles and dice.
-pub fn Hunt.in_wood(number: Int) -> Hunt {
+pub fn Hunt.in_wood(number: Int, pig: Pig) -> Hunt {
   claim never panics
   claim terminates
-  claim result.turns.is_empty() and not result.has_gone_home
+  claim result.turns.is_empty() and not result.has_gone_home and result.now.pig == pig
   claim result.secret.is_drawn_from(result.odds, generator_after_growing(number))
 
   var rng = random.new(number)
   grown = wood.grow(edit rng)
-  Hunt(grown, secret.bury(Odds(grown), edit rng))
+  Hunt(grown, secret.bury(Odds(grown), edit rng), pig)
 }
 
 // Only the claim above uses this.
@@ -93,16 +96,16 @@ fn generator_after_growing(number: Int) -> random.Rng {
   rng
 }
 
-// The same wood, truffles and dice, for someone who knows nothing of this hunt.
+// The same wood, truffles, dice and pig, for someone who knows nothing of this hunt.
 pub fn Hunt.afresh(self) -> Hunt {
   claim never panics
   claim result.has_the_truffles_of(self) and result.turns.is_empty() and not result.has_gone_home
-  claim result.now.minute == 0
+  claim result.now.minute == 0 and result.now.pig == @now.pig
 
   // Nothing that this hunter did or learned is carried over.
-  claim identical(result, Hunt(@now.wood, @secret))
+  claim identical(result, Hunt(@now.wood, @secret, @now.pig))
 
-  Hunt(@now.wood, @secret)
+  Hunt(@now.wood, @secret, @now.pig)
 }
 
 // Whether two hunts have the same wood, truffles and dice.
@@ -133,7 +136,7 @@ pub fn Hunt.play(edit self, move: Move) -> Outcome? {
   claim (result is none) == (old @has_gone_home or not old @now.allows(move))
   claim if result is none { identical(self, old self) }
   claim identical(@secret, old @secret) and identical(@now.wood, old @now.wood)
-  claim @has_gone_home == old @has_gone_home
+  claim @has_gone_home == old @has_gone_home and @now.pig == old @now.pig
   claim if result is some(outcome) {
     identical(@turns, old @turns + [Turn { before: old @now, move, outcome }])
   }
@@ -170,7 +173,7 @@ fn Hunt.outcome_of(self, move: Move) -> Outcome {
   match move {
     :sniff(square) => {
       earlier_sniffs = @turns.count(turn => turn.move == move)
-      :reaction(@secret.reaction(@now.fan(square), @secret.roll(square, earlier_sniffs)))
+      :reaction(@secret.reaction(@now.pig, @now.fan(square), @secret.roll(square, earlier_sniffs)))
     }
     :dig(square, minutes) => {
       depth = @now.depth_after(square, minutes)
@@ -196,11 +199,18 @@ pub proof fn no_truffle_is_ever_ruled_out(hunt: Hunt, square: Square) {
   claim if hunt.secret.layout.has(square) { hunt.now.chances[square] > 0 }
 }
 
+// The choice of a pig changes nothing about the wood, and shows nothing of it.
+pub proof fn every_pig_gets_the_same_wood(number: Int, one: Pig, other: Pig) {
+  spec a = Hunt.in_wood(number, one)
+  spec b = Hunt.in_wood(number, other)
+  claim a.has_the_truffles_of(b) and identical(a.now, Situation { ..b.now, pig: one })
+}
+
 // What a hunter knows depends on the truffles only through the outcomes that they've seen. These
 // two say so for the start of the morning, and for each move after it.
-pub proof fn the_start_gives_nothing_away(wood: Wood, one: Secret, other: Secret) {
-  claim if Hunt(wood, one) returns a {
-    if Hunt(wood, other) returns b { look_alike(a, b) }
+pub proof fn the_start_gives_nothing_away(wood: Wood, pig: Pig, one: Secret, other: Secret) {
+  claim if Hunt(wood, one, pig) returns a {
+    if Hunt(wood, other, pig) returns b { look_alike(a, b) }
   }
 }
 
@@ -213,7 +223,7 @@ pub proof fn a_move_gives_away_only_its_outcome(one: Hunt, other: Hunt, move: Mo
 
 // So a fresh hunt is the same however the first hunter spent their morning.
 pub proof fn a_fresh_hunt_forgets(one: Hunt, other: Hunt) {
-  require one.has_the_truffles_of(other)
+  require one.has_the_truffles_of(other) and one.now.pig == other.now.pig
   claim identical(one.afresh(), other.afresh())
 }
 

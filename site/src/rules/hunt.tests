@@ -7,7 +7,11 @@ import ./soil { Soil }
 pub fn plain_hunt(dice_seed: u32 = 1) -> Hunt {
   layout = Layout { first: at("B2"), second: at("F7"), third: at("H7") }
   depths = List.filled(grid.square_count, soil.TruffleDepth(10))
-  Hunt(plain_wood([Tree { species: :oak, square: at("C3") }]), Secret { layout, depths, dice_seed })
+  Hunt(
+    plain_wood([Tree { species: :oak, square: at("C3") }]),
+    Secret { layout, depths, dice_seed },
+    :clover,
+  )
 }
 
 test "a shallow hole can miss a truffle, and the next dig carries on from it" {
@@ -44,6 +48,39 @@ test "a morning has room for forty sniffs, and the dice are rolled afresh for ea
   expect hunt.turns[..13].any(turn => turn.outcome != hunt.turns[0].outcome)
 }
 
+test "the same rolls give each pig her own reactions, in her own time" {
+  mornings = Pig.all.map(pig => {
+    var hunt = Hunt.in_wood(4242, pig)
+    (hunt.play(:sniff(at("F6"))), hunt.play(:sniff(at("D5"))), hunt.now.minute)
+  })
+
+  (curious, excited) = (some(Outcome.reaction(:curious)), some(Outcome.reaction(:excited)))
+  expect mornings == [(curious, excited, 8), (excited, excited, 6), (curious, curious, 12)]
+}
+
+fn after_sniffs(pig: Pig, nose: Str, count: Int) -> Hunt {
+  var hunt = Hunt.in_wood(4242, pig)
+  for _ in 0..count { expect hunt.play(:sniff(at(nose))) is not none }
+  hunt
+}
+
+test "Duchess's morning goes on while a dig fits, though a sniff doesn't" {
+  open = after_sniffs(:duchess, "F7", 23)
+  expect open.now.minute == 116 and open.now.refusal(:sniff(at("F7"))) == :too_late
+  expect not open.is_over() and open.now.longest_dig(at("F7")) == 2
+  on_a_trunk = after_sniffs(:duchess, "G4", 23)
+  expect on_a_trunk.now.minute == 117 and on_a_trunk.is_over()
+}
+
+test "Pip's morning goes on while a sniff fits, and its odds hold for all sixty" {
+  set_time_limit(120s)
+  var hunt = after_sniffs(:pip, "F8", 59)
+  expect hunt.now.minute == 118 and not hunt.is_over() and hunt.now.longest_dig(at("F8")) is none
+  expect hunt.play(:sniff(at("F8"))) is not none
+  expect hunt.now.minute == 120 and hunt.is_over()
+  expect millionths_from_model(hunt) < 2.0
+}
+
 test "the dice are fair" {
   secret = plain_hunt().secret
   var counts = List.filled(pig.die_sides, 0)
@@ -57,7 +94,7 @@ test "the dice are fair" {
 
 // A saved morning and a friend's link are both just a wood's number, so these may never change.
 test "a wood's number always gives the same trees, soils, winds, truffles and dice" {
-  expect [1, 7, 99_999].map(number => describe(Hunt.in_wood(number))) == [
+  expect [1, 7, 99_999].map(number => describe(Hunt.in_wood(number, :clover))) == [
     "C6 E4 K4 B3 I6 G1 C1 G4 H8 E6, 19 44 25, west north east, F2:22 C4:4 E5:11, 13 3 19 4",
     "C6 J2 I7 D8 K8 E6 C1 H1 A4 E2, 35 27 26, west north south-east, C2:6 B7:19 K7:5, 1 19 14 1",
     "D8 D6 G6 J1 H3 A7 I5 K4 K8 K6, 36 21 31, north-west south north-east, F5:23 G5:1 A8:4, 18 8 6 7",
@@ -93,8 +130,13 @@ fn model_chances(hunt: Hunt) -> List<F64> {
   sums.map(sum => sum / total)
 }
 
-// These are the rates as the page's guide states them, from no scent up to a strong one.
-const model_rates = [[0.85, 0.10, 0.05], [0.15, 0.65, 0.20], [0.05, 0.15, 0.80]]
+// These are the rates as the page's guide states them, for Clover, Pip and Duchess, and from no
+// scent up to a strong one.
+const model_rates = [
+  [[0.85, 0.10, 0.05], [0.15, 0.65, 0.20], [0.05, 0.15, 0.80]],
+  [[0.70, 0.20, 0.10], [0.15, 0.60, 0.25], [0.05, 0.20, 0.75]],
+  [[0.90, 0.05, 0.05], [0.05, 0.90, 0.05], [0.05, 0.05, 0.90]],
+]
 
 fn model_likelihood(turn: Turn, truffles: [Square]) -> F64 {
   square = turn.move.square()
@@ -106,7 +148,7 @@ fn model_likelihood(turn: Turn, truffles: [Square]) -> F64 {
         scent = max(scent, Int(turn.before.wind().carries(truffle, square)))
       }
 
-      model_rates[scent][Int(reaction)]
+      model_rates[Int(turn.before.pig)][scent][Int(reaction)]
     }
     :empty(depth) if truffles.has(square) =>
       (F64(30 - depth) / F64(30 - turn.before.holes[square])).powi(2)
@@ -129,7 +171,7 @@ fn millionths_from_model(hunt: Hunt) -> F64 {
 test "the odds match a slow model after a morning of mixed moves" {
   set_time_limit(120s)
   number = each(1, 2, 3)
-  var hunt = Hunt.in_wood(number), rng = random.new(number)
+  var hunt = Hunt.in_wood(number, each(Pig.all)), rng = random.new(number)
   for _ in 0..8 {
     _ = hunt.play(:sniff(rng.below(grid.square_count)))
     best = hunt.now.best_bets()[0]
@@ -151,7 +193,7 @@ test "the odds match the slow model after two finds at very unlikely squares" {
     (65354, ("F5", 9), ("H7", 13), ""),
   )
 
-  var hunt = Hunt.in_wood(number)
+  var hunt = Hunt.in_wood(number, :clover)
   for (label, minutes) in [first, second] { _ = hunt.play(:dig(at(label), minutes)) }
   for nose in noses.split(' ') {
     if not nose.is_empty() { expect hunt.play(:sniff(at(nose))) == :reaction(:bored) }
@@ -164,9 +206,13 @@ test "the odds match the slow model after two finds at very unlikely squares" {
 // Digs at a truffle are a kind of their own, since a drawn square would seldom have one.
 type Step = make(Move) | dig_at_truffle(which: u8, minutes: situation.DigMinutes)
 
-test "the odds match the slow model after any moves in any wood" (number: u32, steps: List<Step>) {
+test "the odds match the slow model after any moves in any wood" (
+  number: u32,
+  pig: Pig,
+  steps: List<Step>,
+) {
   set_time_limit(120s)
-  var hunt = Hunt.in_wood(number)
+  var hunt = Hunt.in_wood(number, pig)
   truffles = hunt.secret.layout.squares()
   for step in steps {
     _ = hunt.play(match step {
@@ -183,7 +229,7 @@ test "a sniff is said to cover just the squares of its fan that the odds still a
   digs: List<(Square, Bool)>,
 ) {
   set_time_limit(120s)
-  var hunt = Hunt.in_wood(wood_number)
+  var hunt = Hunt.in_wood(wood_number, :clover)
   for (square, is_long) in digs {
     longest = hunt.now.longest_dig(square) else continue
     _ = hunt.play(:dig(square, if is_long { longest } else { 1 }))

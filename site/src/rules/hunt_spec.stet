@@ -28,7 +28,7 @@ spec fn Turn.is_honest(self, secret: Secret, earlier: [Turn]) -> Bool {
   match @move {
     :sniff(square) => {
       roll = secret.roll(square, earlier.count(turn => turn.move == @move))
-      @outcome == :reaction(pig.react(@scent(secret.layout), roll))
+      @outcome == :reaction(@before.pig.react(@scent(secret.layout), roll))
     }
     :dig(square, minutes) => {
       reach = @before.holes[square] + minutes * @before.wood.soils[square].centimeters_a_minute
@@ -45,7 +45,7 @@ spec fn Turn.is_honest(self, secret: Secret, earlier: [Turn]) -> Bool {
 spec fn Turn.likelihood(self, layout: Layout) -> Int {
   is_there = layout.has(@move.square())
   match @outcome {
-    :reaction(reaction) => pig.rate(@scent(layout), reaction)
+    :reaction(reaction) => @before.pig.rate(@scent(layout), reaction)
     :empty(depth) if is_there => soil.deeper_than(depth)
     :empty(_) => soil.deeper_than(@before.holes[@move.square()])
     :truffle(_) => if is_there { 1 } else { 0 }
@@ -62,6 +62,7 @@ spec fn Turn.leads_to(self, next: Situation) -> Bool {
   }
 
   identical(next.wood, @before.wood)
+    and next.pig == @before.pig
     and next.minute == @end_minute()
     and next.pig_at == square
     and (if @outcome is :truffle(_) {

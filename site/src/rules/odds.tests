@@ -4,7 +4,7 @@ import ./wind { Wind }
 import ./wood { Tree, plain_wood }
 
 fn sniff(nose: Str, reaction: Reaction) -> Clue {
-  :sniff(grid.all_squares().map(square => Wind.north.carries(square, at(nose))), reaction)
+  :sniff(:clover, grid.all_squares().map(square => Wind.north.carries(square, at(nose))), reaction)
 }
 
 test "with no trees, every square has three chances in eighty-eight" {

@@ -118,6 +118,7 @@ pub fn Review.of(player: Hunt) -> Review? {
     review.truffles == player.truffles()
       and identical(review.player, Record { turns: player.turns, end: player.now })
       and identical(review.rival, Record.of(rivals_hunt(player.afresh())))
+      and review.rival.end.pig == player.now.pig
   }
 
   // Each of the player's moves is set beside what the rival would choose, knowing only as much.
@@ -139,6 +140,7 @@ pub fn Review.of(player: Hunt) -> Review? {
 fn rivals_hunt(take his: Hunt) -> Hunt {
   proved require his.turns.is_empty() and not his.has_gone_home
   claim result.has_the_truffles_of(old his) and not result.now.has_a_move()
+  claim result.now.pig == old his.now.pig
   claim every turn in result.turns { turn.move == rival.choose(turn.before) }
 
   // He never goes home from an empty hole that he had both the soil and the time to deepen.
@@ -158,9 +160,9 @@ fn rivals_hunt(take his: Hunt) -> Hunt {
   his
 }
 
-// Whatever two players did in one wood, the rival's morning there is the same.
+// Whatever two players did in one wood with one pig, the rival's morning there is the same.
 pub proof fn the_rival_learns_nothing_from_the_player(one: Hunt, other: Hunt) {
-  require one.has_the_truffles_of(other)
+  require one.has_the_truffles_of(other) and one.now.pig == other.now.pig
   claim if Review.of(one) is some(a) and Review.of(other) is some(b) { identical(a.rival, b.rival) }
 }
 

@@ -1,6 +1,6 @@
 import ./grid { at }
 import ./hunt { plain_hunt }
-import ./pig { Reaction, Scent }
+import ./pig { Pig, Reaction, Scent }
 import ./situation { Outcome, plain_situation }
 
 // The moves end at minutes 4, 10, 13 and 25.
@@ -57,18 +57,21 @@ test "the rival's morning doesn't depend on what the player found out" {
 }
 
 test "a player who copies the rival draws with him, and gets full marks" {
-  var hunt = Hunt.in_wood(5)
+  (wood, pig) = (each(5, 4242), each(Pig.all))
+  var hunt = Hunt.in_wood(wood, pig)
   while rival.choose(hunt.now) is some(move) { _ = hunt.play(move) }
   review = Review.of(hunt) else panic("the morning is over")
   expect review.verdict() == :drawn and review.instinct() == 100
+  expect review.opinions.all(opinion => opinion.rating == 100)
 }
 
 // If the odds were wrong, the rival's digs would find more or fewer truffles than they promised.
 test "over sixty mornings, the odds come true, and the rival finds most of the truffles" {
   set_time_limit(180s)
+  pig = each(Pig.all)
   var found = 0, expected = 0.0
   for number in 1..=60 {
-    var hunt = Hunt.in_wood(number)
+    var hunt = Hunt.in_wood(number, pig)
     while rival.choose(hunt.now) is some(move) { _ = hunt.play(move) }
     found += hunt.now.found.size
     expected += Record.of(hunt).sum_of_chances()
@@ -98,14 +101,23 @@ test "a last dig with two fifths of the best chance is rated forty" {
 }
 
 test "with five minutes left in wood 503, he advises a dig, and rates a sniff at nothing" {
-  var hunt = Hunt.in_wood(503)
+  var hunt = Hunt.in_wood(503, :clover)
   while hunt.now.minute < 115 and rival.choose(hunt.now) is some(move) { _ = hunt.play(move) }
   expect hunt.now.minutes_left() == 5
   opinion = judge(Turn { before: hunt.now, move: :sniff(at("K8")), outcome: :reaction(:bored) })
   expect opinion.advice is :dig(_, _) and opinion.rating == 0
 }
 
-fn his_morning(wood: Int) -> Record { Record.of(rivals_hunt(Hunt.in_wood(wood))) }
+fn his_morning(wood: Int, pig: Pig = :clover) -> Record {
+  Record.of(rivals_hunt(Hunt.in_wood(wood, pig)))
+}
+
+test "he plans with the time and the rates of the pig that he's given" {
+  expect Pig.all.map(pig => his_morning(4242, pig).score())
+    == [107, 112, 79].map(last_find => Score { truffles: 3, last_find })
+  first = his_morning(4242, :duchess).turns[0]
+  expect first.move == :sniff(at("J5")) and first.end_minute() == 7
+}
 
 test "his last dig goes on for as long as the soil and the clock allow" {
   for (wood, start, move, truffles, end) in [
@@ -146,13 +158,14 @@ type LateMinute = Int where 100 <= it <= 117
 type Millionths = Int where 1 <= it <= 300_000
 
 test "of two digs in one square that leave no time for more, the longer is never rated lower" (
+  pig: Pig,
   minute: LateMinute,
   pig_at: Square,
   square: Square,
   hole: soil.Depth,
   chance: Millionths,
 ) {
-  var before = Situation { ..plain_situation(), minute, pig_at }
+  var before = Situation { ..plain_situation(), pig, minute, pig_at }
   before.chances[square] = chance
   before.holes[square] = hole
   var ratings = List<Int>()

@@ -13,15 +13,15 @@ const truffles_a_bit = 1.2
 // Information is no use without the time to act on it, so its worth fades over these last minutes.
 const closing_minutes = 45.0
 
-const shortest_dig_minutes = F64(tether_minutes + 1)
+const shortest_dig_minutes = tether_minutes + 1
 
 // Returns none only if no move can be made.
 pub fn choose(now: Situation) -> Move? {
   claim (result is none) == not now.has_a_move()
   claim if result is some(move) { now.allows(move) }
 
-  // If his favorite is a dig that leaves no time for another move, he digs that square until the
-  // bottom or the end of the morning. Any other favorite he plays as it is.
+  // If his favorite is a dig that leaves under 3 minutes, he digs that square until the bottom or
+  // the end of the morning, whichever pig he has. Any other favorite he plays as it is.
   claim if favorite(now) is some(move) {
     if move is :dig(square, _) and now.minute + now.cost(move) > 117 {
       result is some(:dig(at, minutes))
@@ -57,9 +57,10 @@ fn favorite(now: Situation) -> Move? {
   open_moves(now).max_by(move => worth(now, move).ordered_bits())
 }
 
-// Whether the move leaves no time for another, unless it ends early with a truffle.
+// Whether the move leaves no time for another dig, unless it ends early with a truffle. A quick pig
+// might still fit in a sniff, but nothing could come of it.
 fn is_last(now: Situation, move: Move) -> Bool {
-  now.minutes_left() - now.cost(move) < pig.sniff_minutes
+  now.minutes_left() - now.cost(move) < shortest_dig_minutes
 }
 
 fn longest_dig(now: Situation, square: Square) -> DigMinutes {
@@ -106,7 +107,7 @@ fn worth(now: Situation, move: Move) -> F64 {
   minutes_after = F64(now.minutes_left() - now.cost(move))
   bit_worth = truffles_a_bit * min(minutes_after / closing_minutes, 1.0)
   match move {
-    :sniff(_) if minutes_after < shortest_dig_minutes => 0.0
+    :sniff(_) if minutes_after < F64(shortest_dig_minutes) => 0.0
     :sniff(square) => bit_worth * bits_from_sniff(now, square) / F64(now.cost(move))
     :dig(square, minutes) => {
       chance = now.chance_to_find(square, minutes)
@@ -133,11 +134,11 @@ fn bits_from_sniff(now: Situation, nose: Square) -> F64 {
   chances = [1.0 - strong - faint, faint, strong]
 
   surprise = entropy(Reaction.all.map(reaction => {
-    Scent.all.sum(scent => chances[Int(scent)] * pig.chance_of(scent, reaction))
+    Scent.all.sum(scent => chances[Int(scent)] * now.pig.chance_of(scent, reaction))
   }))
 
   noise = Scent.all.sum(scent => {
-    chances[Int(scent)] * entropy(Reaction.all.map(reaction => pig.chance_of(scent, reaction)))
+    chances[Int(scent)] * entropy(Reaction.all.map(reaction => now.pig.chance_of(scent, reaction)))
   })
 
   max(surprise - noise, 0.0)

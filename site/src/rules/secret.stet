@@ -3,7 +3,7 @@ import random { Rng }
 import ./clue { Clue, Fan, Layout }
 import ./grid { Square, square_count }
 import ./odds { Odds }
-import ./pig { Reaction, Roll }
+import ./pig { Pig, Reaction, Roll, die_sides, reacts_at_the_stated_rates }
 import ./soil { Depth, TruffleDepth }
 
 // Each square has the depth that a truffle would lie at, whether or not it has one.
@@ -39,10 +39,10 @@ fn next_below(rng: Rng, limit: Int) -> Int {
 // lucky, and reloading the page changes nothing.
 pub fn Secret.roll(self, square: Square, earlier_sniffs: Size) -> Roll {
   var rng = random.stream(@dice_seed, earlier_sniffs * square_count + square)
-  rng.below(pig.die_sides)
+  rng.below(die_sides)
 }
 
-pub fn Secret.reaction(self, fan: Fan, roll: Roll) -> Reaction {
+pub fn Secret.reaction(self, pig: Pig, fan: Fan, roll: Roll) -> Reaction {
   pig.react(@layout.scent_in(fan), roll)
 }
 
@@ -51,9 +51,9 @@ pub fn Secret.is_struck(self, square: Square, depth: Depth) -> Bool {
 }
 
 // Wherever the truffles lie, the odds weigh a reaction by just the number of rolls that cause it.
-pub proof fn odds_use_the_pigs_own_rates(secret: Secret, fan: Fan, reaction: Reaction) {
-  claim Clue.sniff(fan, reaction).likelihood(secret.layout)
-    == range_list(0, pig.die_sides).count(roll => secret.reaction(fan, roll) == reaction)
+pub proof fn odds_use_the_pigs_own_rates(secret: Secret, pig: Pig, fan: Fan, reaction: Reaction) {
+  claim Clue.sniff(pig, fan, reaction).likelihood(secret.layout)
+    == range_list(0, die_sides).count(roll => secret.reaction(pig, fan, roll) == reaction)
 
-  pig.reacts_at_the_stated_rates(secret.layout.scent_in(fan), reaction)
+  reacts_at_the_stated_rates(pig, secret.layout.scent_in(fan), reaction)
 }

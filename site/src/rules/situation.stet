@@ -3,7 +3,7 @@
 import ./clue { Clue, Fan, truffle_count }
 import ./grid { Square, square_count }
 import ./odds { certain }
-import ./pig { Reaction, Scent }
+import ./pig { Pig, Reaction, Scent }
 import ./soil { Depth }
 import ./wind { Wind }
 import ./wood { Wood, morning_minutes }
@@ -26,7 +26,7 @@ pub fn Move.square(self) -> Square {
   }
 }
 
-pub fn Move.work_minutes(self) -> Int {
+pub fn Move.work_minutes(self, pig: Pig) -> Int {
   match self {
     :sniff(_) => pig.sniff_minutes
     :dig(_, minutes) => tether_minutes + minutes
@@ -35,6 +35,7 @@ pub fn Move.work_minutes(self) -> Int {
 
 pub data Situation {
   wood: Wood,
+  pig: Pig,
   // For each square, the chance in millionths that a truffle grew there, even one that's been
   // found.
   chances: List<Size>,
@@ -112,11 +113,11 @@ pub fn Situation.chance_to_find(self, square: Square, minutes: DigMinutes) -> F6
 // This is the most that a move can take.
 pub fn Situation.cost(self, move: Move) -> Int {
   claim match move {
-    :sniff(square) => result == grid.walk_minutes(@pig_at, square) + 3
+    :sniff(square) => result == grid.walk_minutes(@pig_at, square) + @pig.sniff_minutes
     :dig(square, minutes) => result == grid.walk_minutes(@pig_at, square) + 2 + minutes
   }
 
-  grid.walk_minutes(@pig_at, move.square()) + move.work_minutes()
+  grid.walk_minutes(@pig_at, move.square()) + move.work_minutes(@pig)
 }
 
 // Returns none if the move can be made.
@@ -159,11 +160,12 @@ pub fn Situation.longest_dig(self, square: Square) -> DigMinutes? {
   min(@minutes_to_bottom(square), 1 + spare_minutes)
 }
 
-// No move is cheaper than a sniff where she stands.
+// A slow pig may have no time to sniff where she stands, but enough for a short dig there or
+// nearby.
 pub fn Situation.has_a_move(self) -> Bool {
   claim result == any move: Move { @allows(move) }
 
-  @allows(:sniff(@pig_at))
+  @allows(:sniff(@pig_at)) or grid.all_squares().any(square => @allows(:dig(square, 1)))
 }
 
 // Whether the move is open, and any truffle that it finds is in the soil that it digs.
@@ -193,7 +195,7 @@ pub fn Situation.minutes_taken(self, move: Move, outcome: Outcome) -> Int {
 
 pub fn Situation.clue_from(self, square: Square, outcome: Outcome) -> Clue {
   match outcome {
-    :reaction(reaction) => :sniff(@fan(square), reaction)
+    :reaction(reaction) => :sniff(@pig, @fan(square), reaction)
     :empty(depth) => :empty_hole(square, @holes[square], depth)
     :truffle(_) => :truffle(square)
   }

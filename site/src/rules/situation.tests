@@ -4,7 +4,7 @@ import ./wood { Tree, plain_wood }
 // The pig is at the gate, F8, there's an oak at C3, and every square has one chance in a hundred.
 pub fn plain_situation() -> Situation {
   wood = plain_wood([Tree { species: :oak, square: at("C3") }])
-  Situation { wood, chances: List.filled(square_count, Size(10_000)) }
+  Situation { wood, pig: :clover, chances: List.filled(square_count, Size(10_000)) }
 }
 
 test "a move costs its walk and its work" {
@@ -58,4 +58,20 @@ test "a hole that's at the bottom has nothing more to find" {
   var now = plain_situation()
   now.holes[at("B1")] = 30
   expect now.chance_to_find(at("B1"), 1) == 0.0
+}
+
+test "a sniff takes as long as the pig needs, and a walk or a dig is the same with each" {
+  costs = Pig.all.map(pig => {
+    now = Situation { ..plain_situation(), pig }
+    (now.cost(:sniff(at("F3"))), now.cost(:dig(at("G7"), 8)))
+  })
+
+  expect costs == [(6, 11), (5, 11), (8, 11)]
+}
+
+test "Duchess has a move on a trunk for as long as she can walk to a dig" {
+  var now = Situation { ..plain_situation(), pig: :duchess, pig_at: at("C3"), minute: 116 }
+  expect now.has_a_move() and not now.allows(:sniff(at("C3")))
+  now.minute = 117
+  expect not now.has_a_move()
 }

@@ -4,7 +4,7 @@ import extra/data_table
 import widgets/dialog
 import widgets/shortcuts
 import ../commands
-import ../rules/pig { Scent }
+import ../rules/pig { Pig, Scent }
 import ../rules/situation { tether_minutes }
 import ../rules/soil
 import ../rules/wood { morning_minutes, spell_minutes }
@@ -21,7 +21,7 @@ pub view Guide(on.close) {
     <Legend/>
     <h3>"Sniffing"</h3>
     <p>
-      "A sniff takes {pig.sniff_minutes} minutes, and covers the blue fan upwind of your pig. The wind shifts "
+      "A sniff takes {Pig.clover.sniff_minutes} minutes, and covers the blue fan upwind of your pig. The wind shifts "
       "every {spell_minutes} minutes. She’s a good pig, but not a perfect one:"
     </p>
     <Rates/>
@@ -61,9 +61,9 @@ table whereabouts(scent: Scent) -> Str {
 fn rate_row(scent: Scent) -> RateRow {
   RateRow {
     truffle: whereabouts(scent),
-    bored: words.percent(pig.chance_of(scent, :bored)),
-    curious: words.percent(pig.chance_of(scent, :curious)),
-    excited: words.percent(pig.chance_of(scent, :excited)),
+    bored: words.percent(Pig.clover.chance_of(scent, :bored)),
+    curious: words.percent(Pig.clover.chance_of(scent, :curious)),
+    excited: words.percent(Pig.clover.chance_of(scent, :excited)),
   }
 }
 
