@@ -4,6 +4,7 @@ import storage
 import widgets/toasts
 import ./rules/diary { Diary, Visit, WoodNumber, wood_count }
 import ./rules/grid
+import ./rules/pig { Pig }
 import ./rules/review { Record, Review }
 import ./rules/situation { Move }
 import ./settings
@@ -17,11 +18,24 @@ const working_time = 650ms
 live saved = storage.slot("diary", Diary {}, on.outside_change: follow_other_tab())
 pub live past = @saved.value
 
-var visit = @past.visit_to(wood_in_address() else @past.unfinished_wood() else unvisited_wood())
+var visit = @past.visit_to(
+  wood_in_address() else @past.unfinished_wood() else unvisited_wood(),
+  pig_meant_by_link() else @past.visits.last()?.pig else :clover,
+)
 var hunt = @visit.replay()
+
+// The pig is fixed by the wood's first save, and stays so even if the diary is then erased.
+pub var is_pig_fixed = @past.find(@visit.wood) is not none
 
 // The wood that opened in place of one that doesn't exist, if the address named such a one.
 var stand_in: WoodNumber? = if is_link_bad() { @visit.wood } else { none }
+
+// The wood that opened, if the address named a pig that doesn't exist.
+var wood_of_unknown_pig: WoodNumber? = if is_pig_unknown() { @visit.wood } else { none }
+
+// The wood whose own pig took the place of the one that a link or this tab had meant.
+var wood_of_other_pig: WoodNumber? =
+  if pig_meant_by_link() is some(meant) and meant != @visit.pig { @visit.wood } else { none }
 
 // The move that the pig is busy with.
 pub var doing: Move? = none
@@ -32,6 +46,7 @@ var shows_review = @hunt.has_gone_home
 pub live debrief = if @shows_review { @review } else { none }
 
 pub live wood_number = @visit.wood
+pub live pig = @visit.pig
 pub live saw_odds = @visit.saw_odds
 pub live verdict = @visit.verdict
 pub live record = Record.of(@hunt)
@@ -42,10 +57,24 @@ pub live is_under_way = not @record.turns.is_empty() and not @is_over
 // A page can be closed at any moment, so a morning has its verdict from the moment that it's over.
 tested claim @is_over == (@verdict is not none)
 
+// The pig that hunts is the one that's saved, and nothing happens until she's fixed.
+tested claim @now.pig == @visit.pig
+tested claim @is_pig_fixed or (@doing is none and @record.turns.is_empty() and not @is_over)
+
 fn wood_in_address() -> WoodNumber? { WoodNumber.of(try router.query("wood")?.to_int()) }
 
 fn is_link_bad() -> Bool {
   router.query("wood") is not none and wood_in_address() is none
+}
+
+fn pig_in_address() -> Pig? { Pig.from_name(try router.query("pig")) }
+
+fn is_pig_unknown() -> Bool { router.query("pig") is not none and pig_in_address() is none }
+
+// A wood with no pig means Clover, as it did before there was a choice.
+fn pig_meant_by_link() -> Pig? {
+  if pig_in_address() is some(named) { return named }
+  if wood_in_address() is none { none } else { :clover }
 }
 
 fn unvisited_wood() -> WoodNumber {
@@ -55,23 +84,37 @@ fn unvisited_wood() -> WoodNumber {
   }
 }
 
-// The address names the wood, so that a friend can be sent to the same one.
+// The address names the wood and the pig, so that a friend can be sent on the same hunt.
 task show_wood_in_address {
-  restart on @wood_number
+  restart on @wood_number, @pig
 
-  router.replace("?wood={@wood_number}")
+  if @pig == :clover {
+    router.replace("?wood={@wood_number}")
+  } else {
+    router.replace("?wood={@wood_number}&pig={@pig.name}")
+  }
 }
 
-// A toast that has a button goes when its task stops, so this never names a wood that's been left.
+// A toast that has a button goes when its task stops, so none outlasts the wood that it's about.
+fn warn(text: Str) { _ = await toasts.show_with_button(text, "OK", kind: :warning, duration: 0s) }
+
 task warn_of_a_bad_link {
   run while @stand_in == @wood_number
 
-  _ = await toasts.show_with_button(
-    words.no_such_wood(@wood_number),
-    "OK",
-    kind: :warning,
-    duration: 0s,
-  )
+  await warn(words.no_such_wood(@wood_number))
+}
+
+task warn_of_an_unknown_pig {
+  run while @wood_of_unknown_pig == @wood_number
+
+  await warn(words.no_such_pig)
+}
+
+task say_which_pig_was_taken {
+  run while @wood_of_other_pig == @wood_number
+  restart on @pig
+
+  await warn(words.pig_taken(@pig))
 }
 
 // A morning counts as played by instinct unless the odds were on show at some point after its first
@@ -97,6 +140,9 @@ pub action make(move: Move) {
 
   if @is_over or not @now.allows(move) { return }
   @doing = move
+
+  // The pig is saved as she sets off, so that a reload or another tab can't swap her on the way.
+  if not @is_pig_fixed and not write_in_diary() { return }
   await sleep(walking_pace * grid.walk_minutes(@now.pig_at, move.square()) + working_time)
   @doing = none
   outcome = @hunt.play(move) else return
@@ -120,7 +166,7 @@ pub fn go_home() {
 // Both ways on from a finished morning save it again, in case storage was full when it ended.
 pub fn go_to_new_wood() {
   if @is_over and not @shows_review { save() }
-  open(Visit { wood: unvisited_wood() })
+  open(Visit { wood: unvisited_wood(), pig: @pig })
 }
 
 // Of two tabs that save at the same moment, the later writes a diary that lacks the other's save.
@@ -128,16 +174,20 @@ pub fn go_to_new_wood() {
 // alone until the next move.
 fn follow_other_tab() {
   if @saved.found is none { return }
-  if @visit.adds_to(@past.visit_to(@visit.wood)) { save() } else { catch_up() }
+  is_ahead = if @past.find(@visit.wood) is some(theirs) { @visit.adds_to(theirs) } else { @is_pig_fixed }
+  if is_ahead { save() } else { catch_up() }
 }
 
 fn catch_up() {
-  theirs = @past.visit_to(@visit.wood)
+  theirs = @past.find(@visit.wood) else return
+  @is_pig_fixed = true
+  if theirs.pig != @pig { @wood_of_other_pig = theirs.wood }
   if theirs != @visit { open(theirs) }
 }
 
 fn open(take visit: Visit) {
   call_off_move()
+  @is_pig_fixed = @past.find(visit.wood) is not none
   @hunt = visit.replay()
   @visit = visit
 
@@ -145,12 +195,17 @@ fn open(take visit: Visit) {
   @shows_review = @hunt.has_gone_home and (@shows_review or @now.has_a_move())
 }
 
-// A tab that was frozen may not have heard what another did in this wood, so it goes by what the
-// diary has afterward. Returns false if its own morning was dropped. It's public for the claim in
-// app.stet.
+// Returns false if this tab's morning was dropped. It's public for the claim in app.stet, which is
+// also why a move that has only begun doesn't call it.
 pub fn save() -> ignorable Bool {
   // A verdict is saved with the move that ends the morning, and is never given again.
   if @verdict is none { @visit.verdict = @review?.verdict() }
+  write_in_diary()
+}
+
+// A tab that was frozen may not have heard what another did in this wood, so it goes by what the
+// diary has afterward.
+fn write_in_diary() -> Bool {
   latest = @visit
   is_taken = @saved.change(it => it.write(latest))
   catch_up()

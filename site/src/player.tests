@@ -19,6 +19,10 @@ pub fn open_saved(tab: BrowserTab, visit: Visit) {
   tab.visit("/?wood={visit.wood}")
 }
 
+pub fn saved_diary(tab: BrowserTab) -> Diary {
+  json.decode<Diary>(tab.stored(:local, "diary") else return Diary {})
+}
+
 // Gives a point of a map in CSS pixels. It's `x` and `y` map units from the middle of a square.
 fn place(tab: BrowserTab, map: Str, square: Str, x: F64, y: F64) -> (F64, F64) {
   scale = tab.bounding_box(map).width / 940.0

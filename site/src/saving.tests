@@ -1,17 +1,13 @@
 // Page tests of reloads, links and other tabs.
 import json
 import test_tabs { BrowserTab, css, wait }
-import ./player { dig, go_home, open_saved, open_wood, pick, sniff, text }
+import ./player { dig, go_home, open_saved, open_wood, pick, saved_diary, sniff, text }
 import ./rules/diary { Diary, Visit }
 import ./rules/grid
 import ./rules/review { Verdict }
 import ./rules/situation { Move }
 
 with test_tabs
-
-fn saved_diary(tab: BrowserTab) -> Diary {
-  json.decode<Diary>(tab.stored(:local, "diary") else return Diary {})
-}
 
 test "a reload, or a visit with no wood in its address, carries on with the same morning" {
   set_time_limit(120s)

@@ -1,5 +1,5 @@
-import test_tabs
-import ./player { dig, open_wood, sniff, text }
+import test_tabs { wait }
+import ./player { dig, open_wood, pick, sniff, text }
 
 type FakeSpeaker { heard: List<Outcome> = [] }
 
@@ -25,4 +25,47 @@ test "a move that's dropped isn't heard" {
   dig(tab, "K7", 1)
   expect text(tab, ".notebook span") == "Sniff at F8"
   expect Speaker.heard.is_empty()
+}
+
+// The second of these diaries is what's left if two tabs fix different pigs at one instant.
+test "a move that's overtaken while she's on her way isn't heard" {
+  set_time_limit(120s)
+  (theirs, clock) = each(
+    (`{"visits":[{"wood":7,"moves":[{"sniff":82}]}]}`, "6:03"),
+    (`{"visits":[{"wood":7,"pig":"pip"}]}`, "6:00"),
+  )
+
+  tab = open_wood()
+  pick(tab, "K7")
+  tab.click("Dig")
+  tab.store(:local, "diary", theirs, is_heard: false)
+  wait(3s)
+  expect text(tab, ".clock b") == clock and Speaker.heard.is_empty()
+}
+
+// Duchess would be curious at F6. The second tab is made to miss the first's saves.
+test "the same move with another pig is dropped, and her reaction is never shown or heard" {
+  set_time_limit(120s)
+  first = open_wood("/?wood=4242&pig=pip")
+  sniff(first, "F6")
+  saved = first.stored(:local, "diary")
+  first.close()
+
+  second = open_wood("/?wood=1")
+  second.store(:local, "diary", none, is_heard: false)
+  second.visit("/?wood=4242&pig=duchess")
+  pick(second, "F6")
+  expect text(second, ".sniff .cost") == "6 min"
+  second.store(:local, "diary", saved, is_heard: false)
+  always(
+    () => not second.screen().lower_ascii().contains("curious"),
+    () => {
+      second.click("Sniff")
+      wait(3s)
+    },
+  )
+
+  expect text(second, ".clock b, .notebook b") == "6:03 | Excited"
+  expect second.address().ends_with("?wood=4242&pig=pip")
+  expect second.stored(:local, "diary") == saved and Speaker.heard == [:reaction(:excited)]
 }

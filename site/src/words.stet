@@ -2,7 +2,7 @@
 import ./rules/diary { WoodNumber, wood_count }
 import ./rules/grid
 import ./rules/hunt { Turn }
-import ./rules/pig { Reaction }
+import ./rules/pig { Pig, Reaction }
 import ./rules/review { Score, Verdict }
 import ./rules/situation { Move, Refusal, Situation }
 import ./rules/soil
@@ -82,6 +82,10 @@ pub table refusal_text(refusal: Refusal) -> Str {
 pub fn no_such_wood(opened: WoodNumber) -> Text {
   "There’s no such wood. Woods run from 1 to {wood_count.with_commas()}, and this is wood {opened}."
 }
+
+pub const no_such_pig = "There’s no such pig. The pigs are Clover, Pip and Duchess."
+
+pub fn pig_taken(pig: Pig) -> Text { "You took {pig.label} here, and a wood keeps its pig." }
 
 // A headline and its reason. The verdict was given when the morning ended, and the rival's score is
 // from his play today, so the two can differ.
