@@ -121,3 +121,28 @@ test "a replay rings only the truffles that are still buried, and draws the whol
   dots = List.filled_by(10, step => color(tab, "K5", y: 15.0 + F64(step), map: ".mine .map").r)
   expect dots.any(red => red > 200)
 }
+
+// At dawn she stands at the gate and faces west, and this point is on her head.
+fn coat(tab: BrowserTab, map: Str) -> Text {
+  pixel = color(tab, "F8", x: 14.0, y: 24.0, map: map)
+  for (name, r, g, b) in [
+    ("pink", 247, 179, 176), ("ginger", 240, 144, 60), ("slate", 85, 80, 107),
+  ] {
+    if (pixel.r - r).abs() + (pixel.g - g).abs() + (pixel.b - b).abs() < 30 { return name }
+  }
+
+  "{pixel.r} {pixel.g} {pixel.b}"
+}
+
+test "each pig has her own coat, on the map and on both sides of the replay" {
+  set_time_limit(180s)
+  (name, expected) = each(("clover", "pink"), ("pip", "ginger"), ("duchess", "slate"))
+  tab = open_wood("/?wood=7&pig={name}")
+  tab.set_reduced_motion(true)
+  wait(1s)
+  expect coat(tab, ".map") == expected
+  go_home(tab)
+  tab.type("Time of the morning", "0")
+  wait(1s)
+  expect [coat(tab, ".mine .map"), coat(tab, ".theirs .map")] == [expected, expected]
+}

@@ -93,7 +93,7 @@ fn paint_pig(pen: Pen, scene: Scene, motion: Motion) {
   feet = Point { x: motion.pig.x - 26.0 * forward, y: motion.pig.y + 44.0 }
   at(pen, feet, () => {
     pen.scale(forward * 0.95, 0.95)
-    animal.paint(pen, pose(scene, motion), motion.seconds)
+    animal.paint(pen, scene.record.end.pig, pose(scene, motion), motion.seconds)
   })
 
   if motion.is_walking or scene.doing is not none { return }
