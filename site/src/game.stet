@@ -22,6 +22,7 @@ var visit = @past.visit_to(
   wood_in_address() else @past.unfinished_wood() else unvisited_wood(),
   pig_meant_by_link() else @past.visits.last()?.pig else :clover,
 )
+
 var hunt = @visit.replay()
 
 // The pig is fixed by the wood's first save, and stays so even if the diary is then erased.
@@ -34,8 +35,11 @@ var stand_in: WoodNumber? = if is_link_bad() { @visit.wood } else { none }
 var wood_of_unknown_pig: WoodNumber? = if is_pig_unknown() { @visit.wood } else { none }
 
 // The wood whose own pig took the place of the one that a link or this tab had meant.
-var wood_of_other_pig: WoodNumber? =
-  if pig_meant_by_link() is some(meant) and meant != @visit.pig { @visit.wood } else { none }
+var wood_of_other_pig: WoodNumber? = if pig_meant_by_link() is some(meant) and meant != @visit.pig {
+  @visit.wood
+} else {
+  none
+}
 
 // The move that the pig is busy with.
 pub var doing: Move? = none
@@ -96,7 +100,9 @@ task show_wood_in_address {
 }
 
 // A toast that has a button goes when its task stops, so none outlasts the wood that it's about.
-fn warn(text: Str) { _ = await toasts.show_with_button(text, "OK", kind: :warning, duration: 0s) }
+fn warn(text: Str) {
+  _ = await toasts.show_with_button(text, "OK", kind: :warning, duration: 0s)
+}
 
 task warn_of_a_bad_link {
   run while @stand_in == @wood_number
@@ -131,6 +137,10 @@ task count_an_old_morning {
   restart on @visit
 
   if @is_over and @verdict is none { save() }
+}
+
+pub fn choose_pig(chosen: Pig) {
+  if not @is_pig_fixed { open(@past.visit_to(@wood_number, chosen)) }
 }
 
 // The outcome is only settled once the pig has walked there and done her work. A second press in
@@ -174,7 +184,12 @@ pub fn go_to_new_wood() {
 // alone until the next move.
 fn follow_other_tab() {
   if @saved.found is none { return }
-  is_ahead = if @past.find(@visit.wood) is some(theirs) { @visit.adds_to(theirs) } else { @is_pig_fixed }
+  is_ahead = if @past.find(@visit.wood) is some(theirs) {
+    @visit.adds_to(theirs)
+  } else {
+    @is_pig_fixed
+  }
+
   if is_ahead { save() } else { catch_up() }
 }
 

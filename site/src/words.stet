@@ -31,6 +31,14 @@ pub fn sum_of_chances(sum: F64) -> Text {
   if sum > 0.0 and rounded == "0.0" { "<0.1" } else { rounded }
 }
 
+// How often she's wrong depends on the scent, so this goes from her best to her worst.
+pub fn error_range(pig: Pig) -> Text {
+  (a, b, c) =
+    (pig.chance_of_error(:nothing), pig.chance_of_error(:faint), pig.chance_of_error(:strong))
+  (least, most) = (percent(min(a, min(b, c))), percent(max(a, max(b, c))))
+  if least == most { most } else { "{least.replace("%", "")}–{most}" }
+}
+
 pub fn move_text(move: Move) -> Text {
   match move {
     :sniff(square) => "Sniff at {grid.name(square)}"

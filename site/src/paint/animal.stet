@@ -5,13 +5,41 @@ import ../rules/pig { Pig, Reaction }
 import ./pen { Pen, Point, at, disc, line, oval, polygon, write }
 
 // They differ in size and markings too, for those who can't tell their colors apart.
-data Look { skin: Literal, shade: Literal, shine: Literal, cheek: Literal, edge: Literal, size: F64 }
+data Look {
+  skin: Literal,
+  shade: Literal,
+  shine: Literal,
+  cheek: Literal,
+  edge: Literal,
+  size: F64,
+}
 
 fn look_of(pig: Pig) -> Look {
   match pig {
-    :clover => Look { skin: "#f7b3b0", shade: "#e0868b", shine: "#fcd0c8", cheek: "#f59a9e", edge: "#5a2c30", size: 1.0 }
-    :pip => Look { skin: "#f0903c", shade: "#c9672a", shine: "#f9b877", cheek: "#f4715a", edge: "#5a2c30", size: 0.82 }
-    :duchess => Look { skin: "#55506b", shade: "#8b7f9e", shine: "#777092", cheek: "#a87a96", edge: "#e6e0f0", size: 1.12 }
+    :clover => Look {
+      skin: "#f7b3b0",
+      shade: "#e0868b",
+      shine: "#fcd0c8",
+      cheek: "#f59a9e",
+      edge: "#5a2c30",
+      size: 1.0,
+    }
+    :pip => Look {
+      skin: "#f0903c",
+      shade: "#c9672a",
+      shine: "#f9b877",
+      cheek: "#f4715a",
+      edge: "#5a2c30",
+      size: 0.82,
+    }
+    :duchess => Look {
+      skin: "#55506b",
+      shade: "#8b7f9e",
+      shine: "#777092",
+      cheek: "#a87a96",
+      edge: "#e6e0f0",
+      size: 1.12,
+    }
   }
 }
 

@@ -44,6 +44,16 @@ pub fn Pig.chance_of(self, scent: Scent, reaction: Reaction) -> F64 {
   F64(@rate(scent, reaction)) / F64(die_sides)
 }
 
+table right_reaction(scent: Scent) -> Reaction {
+  :nothing => :bored
+  :faint   => :curious
+  :strong  => :excited
+}
+
+pub fn Pig.chance_of_error(self, scent: Scent) -> F64 {
+  1.0 - @chance_of(scent, right_reaction(scent))
+}
+
 pub fn Pig.react(self, scent: Scent, roll: Roll) -> Reaction {
   if roll < @rate(scent, :bored) { return :bored }
   if roll < @rate(scent, :bored) + @rate(scent, :curious) { :curious } else { :excited }

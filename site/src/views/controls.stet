@@ -13,7 +13,7 @@ pub view Report() {
   live lines = game.record.turns.last().map(turn => words.report(turn))
     else (
       "Three truffles lie in this wood.",
-      "Find more than your rival by {words.clock_time(wood.morning_minutes)}. Pick a square, then have your pig sniff the blue fan, or dig.",
+      "Find more than your rival by {words.clock_time(wood.morning_minutes)}. Pick a square, then have {game.pig.label} sniff the blue fan, or dig.",
     )
   live wind_before = game.record.turns.last()?.before.wind() else game.now.wind()
   live has_wind_shifted = @wind_before != game.now.wind() and not game.is_over

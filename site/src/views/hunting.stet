@@ -9,6 +9,7 @@ import ./legend { Legend }
 import ./map { WoodMap }
 import ./morning { MorningBar }
 import ./notebook { Notebook, OddsSwitch }
+import ./pigs { Sty }
 
 fn step(event: KeyEvent) {
   // A key with Alt, Ctrl or Meta held belongs to the browser, as Alt+Left does for Back.
@@ -64,6 +65,7 @@ pub view Hunting() {
     </div>
     <aside>
       <Report/>
+      <Sty/>
       if game.is_over { <Ending/> } else { <Controls/> }
       <OddsSwitch/>
       if game.record.turns.is_empty() { <Legend/> } else { <Notebook/> }

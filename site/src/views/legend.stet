@@ -20,7 +20,7 @@ fn sample_pen(canvas: HTMLCanvasElement) -> Pen {
   pen
 }
 
-view Sample(on.ready: Pen) {
+pub view Sample(on.ready: Pen) {
   <canvas
     width="100"
     height="100"
