@@ -3,6 +3,7 @@ import test_tabs { BrowserTab, css, wait }
 import ./player { color, dig, go_home, open_saved, open_wood, pick, sniff, text }
 import ./rules/diary { Visit, WoodNumber }
 import ./rules/hunt { Hunt }
+import ./rules/pig { Pig }
 import ./rules/review { Verdict }
 import ./rules/rival
 import ./rules/situation { Move }
@@ -126,8 +127,8 @@ test "the figures and the tables add up the morning" {
   expect text(tab, ".instinct .figure") == "{average.round().to_fixed(0)} out of 100"
 }
 
-fn rivals_moves(wood: WoodNumber) -> List<Move> {
-  var hunt = Hunt.in_wood(wood, :clover)
+fn rivals_moves(wood: WoodNumber, pig: Pig = :clover) -> List<Move> {
+  var hunt = Hunt.in_wood(wood, pig)
   while rival.choose(hunt.now) is some(move) { _ = hunt.play(move) }
   hunt.turns.map(turn => turn.move)
 }
@@ -301,4 +302,83 @@ test "a win over his old play in wood 18 stands, but the same digs lose today" {
     == "You beat the Reverend! | So far you’ve won 1, drawn 0 and lost 0."
   expect text(tab, ".reason")
     == "He has changed his play since. The replay and figures show how he plays now."
+}
+
+test "a player who copies him with the same pig gets a dead heat, and 100 for each move" {
+  set_time_limit(180s)
+  (pig, time) = each((Pig.clover, "7:47"), (Pig.pip, "7:52"), (Pig.duchess, "7:19"))
+  moves = rivals_moves(4242, pig)
+  tab = open_wood()
+  open_saved(tab, Visit { wood: 4242, pig, moves })
+  tab.click("See how he did")
+  expect text(tab, ".verdict h2, .reason")
+    == "It’s a dead heat. | You each found 3 truffles. You had yours by {time}, and he had his by {time}."
+  expect tab.texts(css(".rating")) == List<Text>.filled(moves.size, "100")
+  expect text(tab, ".pig-name, .nose dt")
+    == "You both hunted with {pig.label}. | Your pig, {pig.label}"
+}
+
+test "Duchess can dig at 7:56, when it's too late to sniff, and the morning then ends" {
+  set_time_limit(120s)
+  tab = open_wood()
+  open_saved(tab, Visit { wood: 4242, pig: :duchess, moves: List.filled(22, Move.sniff(71)) })
+  sniff(tab, "F7")
+  expect text(tab, ".clock b, .sniff .hint") == "7:56 | There isn’t enough of the morning left."
+  expect tab.is_disabled("Sniff") and tab.attribute("Minutes of digging", "max") == "2"
+  dig(tab, "F7", 2)
+  expect text(tab, ".clock b, .ending h2") == "8:00 | The morning is over."
+}
+
+test "Pip can sniff at 7:58, when it's too late to dig, and the review lists all sixty moves" {
+  set_time_limit(180s)
+  tab = open_wood()
+  open_saved(tab, Visit { wood: 4242, pig: :pip, moves: List.filled(59, Move.sniff(82)) })
+  expect text(tab, ".clock b") == "7:58" and tab.is_disabled("Dig")
+  sniff(tab, "F8")
+  expect text(tab, ".clock b, .ending h2") == "8:00 | The morning is over."
+  tab.click("See how he did")
+  expect tab.count(css(".rating")) == 60 and column(tab, 1).ends_with("7:56 | 7:58")
+}
+
+test "each pig that has a finished morning has her own tally, and keeps her wood" {
+  set_time_limit(240s)
+  tab = open_wood()
+  tab.click("Pip")
+  for (square, minutes) in [("K7", 1), ("B7", 7), ("C2", 1)] { dig(tab, square, minutes) }
+  tab.visit("/?wood=7&pig=duchess")
+  expect text(tab, ".verdict h2, .pig-name") == "You beat the Reverend! | You both hunted with Pip."
+  tab.click("Copy this wood’s link")
+  expect (tab.copied() else "").ends_with("/?wood=7&pig=pip")
+  tab.click("Hunt another wood")
+  expect tab.is_checked("Pip")
+  tab.visit("/")
+  expect tab.is_checked("Pip")
+
+  tab.visit("/?wood=8&pig=duchess")
+  go_home(tab)
+  tab.visit("/?wood=8")
+  expect text(tab, ".pig-name, .tally, .pig-tally")
+    == [
+      "You both hunted with Duchess.",
+      "So far you’ve won 1, drawn 0 and lost 1.",
+      "With Pip: won 1, drawn 0 and lost 0.",
+      "With Duchess: won 0, drawn 0 and lost 1.",
+    ].join(" | ")
+}
+
+test "mornings that were saved before there was a choice are Clover's" {
+  set_time_limit(120s)
+  tab = open_wood()
+  tab.store(
+    :local,
+    "diary",
+    `{"visits":[{"wood":18,"moves":[{"dig":[16,10]},{"dig":[15,6]}],"saw_odds":true,"verdict":"won"},{"wood":4242,"moves":[{"sniff":60}],"saw_odds":true}]}`,
+  )
+  tab.visit("/?wood=4242&pig=pip")
+  expect text(tab, ".clock b, .report h2, .taken b") == "6:04 | She’s curious at F6. | Clover"
+  expect tab.is_visible("You took Clover here, and a wood keeps its pig.")
+  expect tab.address().ends_with("?wood=4242")
+  tab.visit("/?wood=18")
+  expect text(tab, ".verdict h2, .pig-tally")
+    == "You beat the Reverend! | With Clover: won 1, drawn 0 and lost 0."
 }

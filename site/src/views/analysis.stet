@@ -32,7 +32,7 @@ pub view Figures(review: Review) {
       </dd>
     </div>
     <div class="nose">
-      <dt>"Your pig"</dt>
+      <dt>"Your pig, {review.player.end.pig.label}"</dt>
       <dd class="figure">
         "{(@missed + @false_alarms).with_noun("slip", "slips")} in "
         {review.player.sniff_count().with_noun("sniff", "sniffs")}
@@ -130,8 +130,8 @@ pub view Opinions(review: Review) {
     data_table.column("rating", "His rating", numeric: true),
   ]
 
-  // Every move takes at least three minutes, so one page holds them all.
-  var query = data_table.Query { page_size: 50 }
+  // Every move takes at least two minutes, so one page holds them all.
+  var query = data_table.Query { page_size: 60 }
   live table = data_table.table(@rows, row => row.time, @columns, @query, on.query: @query = value)
 
   <section class="opinions">
