@@ -222,7 +222,7 @@ test "a move can be made by keys alone, and a held key makes only one" {
   expect not tab.is_checked("Show the odds")
 }
 
-test "the guide gives the pig's rates, and keys do nothing while it's open" {
+test "the guide gives each pig's time and rates, and keys do nothing while it's open" {
   tab = open_wood()
   expect text(tab, ".soils small") == "5 min | 10 min | 15 min"
   tab.click("How to play")
@@ -231,7 +231,18 @@ test "the guide gives the pig's rates, and keys do nothing while it's open" {
       "Bright part | 5% | 15% | 80%",
       "Dim part | 15% | 65% | 20%",
       "None in the fan | 85% | 10% | 5%",
+      "Bright part | 5% | 20% | 75%",
+      "Dim part | 15% | 60% | 25%",
+      "None in the fan | 70% | 20% | 10%",
+      "Bright part | 5% | 5% | 90%",
+      "Dim part | 5% | 90% | 5%",
+      "None in the fan | 90% | 5% | 5%",
     ].join(" | ")
+  expect tab.texts(css("dialog .pig")) == [
+    "Clover is steady. A sniff takes 3 minutes.",
+    "Pip is young and eager. A sniff takes 2 minutes.",
+    "Duchess is old and sure. A sniff takes 5 minutes.",
+  ]
   for fact in [
     "you have 120 minutes",
     "A sniff takes 3 minutes",

@@ -21,10 +21,20 @@ pub view Guide(on.close) {
     <Legend/>
     <h3>"Sniffing"</h3>
     <p>
-      "A sniff takes {Pig.clover.sniff_minutes} minutes, and covers the blue fan upwind of your pig. The wind shifts "
-      "every {spell_minutes} minutes. She’s a good pig, but not a perfect one:"
+      "A sniff covers the blue fan upwind of your pig. The wind shifts every {spell_minutes} minutes. "
+      "She should be excited by a truffle in the bright part, curious at one in the dim part, and otherwise bored."
     </p>
-    <Rates/>
+    <h3>"The pigs"</h3>
+    <p>
+      "They’re good pigs, but none is perfect. Switch as you like until your first move begins or you head home. "
+      "After that, the wood keeps its pig."
+    </p>
+    for pig in Pig.all {
+      <p class="pig">
+        <b>{pig.label}</b> " is {pig.nature}. A sniff takes {pig.sniff_minutes} minutes."
+      </p>
+      <Rates pig={pig}/>
+    }
     <h3>"Digging"</h3>
     <p>
       "It takes {tether_minutes} minutes to tie her up, and then you dig for as long as you chose, or until "
@@ -37,7 +47,7 @@ pub view Guide(on.close) {
     </p>
     <h3>"Your rival"</h3>
     <p>
-      "Afterward the Reverend hunts the same wood, with a pig just like yours, and without seeing the truffles "
+      "Afterward the Reverend hunts the same wood, with the same pig, and without seeing the truffles "
       "or your holes. The fuller basket wins. If they’re equal, it’s whoever had theirs sooner."
     </p>
     <div class="wide-only">
@@ -58,23 +68,24 @@ table whereabouts(scent: Scent) -> Str {
   :nothing => "None in the fan"
 }
 
-fn rate_row(scent: Scent) -> RateRow {
+fn rate_row(pig: Pig, scent: Scent) -> RateRow {
   RateRow {
     truffle: whereabouts(scent),
-    bored: words.percent(Pig.clover.chance_of(scent, :bored)),
-    curious: words.percent(Pig.clover.chance_of(scent, :curious)),
-    excited: words.percent(Pig.clover.chance_of(scent, :excited)),
+    bored: words.percent(pig.chance_of(scent, :bored)),
+    curious: words.percent(pig.chance_of(scent, :curious)),
+    excited: words.percent(pig.chance_of(scent, :excited)),
   }
 }
 
-view Rates() {
+view Rates(pig: Pig) {
   live columns = [
     data_table.column("truffle", "Nearest truffle", sortable: false),
     data_table.column("bored", "Bored", sortable: false, numeric: true),
     data_table.column("curious", "Curious", sortable: false, numeric: true),
     data_table.column("excited", "Excited", sortable: false, numeric: true),
   ]
-  live table = data_table.table(Scent.all.reversed().map(rate_row), row => row.truffle, @columns)
+  live rows = Scent.all.reversed().map(scent => rate_row(pig, scent))
+  live table = data_table.table(@rows, row => row.truffle, @columns)
 
-  <data_table.Table table={@table} label="How she reacts" cards={false}/>
+  <data_table.Table table={@table} label="How {pig.label} reacts" cards={false}/>
 }
