@@ -35,8 +35,11 @@ pub view Debrief(review: Review, verdict: Verdict) {
     <header class="verdict">
       <hgroup>
         <h2 tabindex="-1" autofocus>{@lines.0}</h2>
-        <p class="reason">{@lines.1}</p>
-        <p class="pig-name">"You both hunted with {review.player.end.pig.label}."</p>
+        <p>
+          <span class="reason">{@lines.1}</span>
+          " "
+          <span class="pig-name">"You both hunted with {review.player.end.pig.label}."</span>
+        </p>
         <p class="tally">
           if not game.saw_odds and not review.opinions.is_empty() {
             <span class="badge primary">"Played with the odds hidden"</span>
@@ -44,12 +47,14 @@ pub view Debrief(review: Review, verdict: Verdict) {
           "So far you’ve won {game.past.count(:won)}, drawn {game.past.count(:drawn)} "
           "and lost {game.past.count(:lost)}."
         </p>
-        for pig in game.past.pigs_in_tally() {
-          <p class="pig-tally">
-            "With {pig.label}: won {game.past.count_with(pig, :won)}, "
-            "drawn {game.past.count_with(pig, :drawn)} and lost {game.past.count_with(pig, :lost)}."
-          </p>
-        }
+        <p class="pig-tallies">
+          for pig in game.past.pigs_in_tally() {
+            <span class="pig-tally">
+              "With {pig.label}: won {game.past.count_with(pig, :won)}, "
+              "drawn {game.past.count_with(pig, :drawn)} and lost {game.past.count_with(pig, :lost)}."
+            </span>
+          }
+        </p>
       </hgroup>
       <div class="row">
         <button on.click={share()}><Icon name={icons.link}/>"Copy this wood’s link"</button>
