@@ -151,7 +151,7 @@ fn rivals_hunt(take his: Hunt) -> Hunt {
   while rival.choose(his.now) is some(move) {
     decreases his.now.minutes_left()
     invariant if his.turns.last()?.outcome is some(:empty(depth)) {
-      depth == soil.bottom or his.now.minutes_left() == 0 or his.now.has_a_move()
+      depth == soil.bottom or his.now.minutes_left() == 0 or his.now.allows(:dig(his.now.pig_at, 1))
     }
 
     _ = his.play(move)

@@ -165,6 +165,12 @@ pub fn Situation.longest_dig(self, square: Square) -> DigMinutes? {
 pub fn Situation.has_a_move(self) -> Bool {
   claim result == any move: Move { @allows(move) }
 
+  // Every move is no cheaper than one of those that are tried below.
+  prove every move: Move {
+    if @allows(move) { @allows(:sniff(@pig_at)) or @allows(:dig(move.square(), 1)) }
+  }
+
+  prove every square: Square { grid.all_squares()[square] == square }
   @allows(:sniff(@pig_at)) or grid.all_squares().any(square => @allows(:dig(square, 1)))
 }
 
