@@ -83,6 +83,10 @@ fn open_moves(now: Situation) -> List<Move> {
   }
 
   prove every square: Square { sniffs[square] == :sniff(square) }
+  prove every move: Move {
+    if now.allows(move) { sniffs.has(move) or digs.has(move) }
+  }
+
   (sniffs + digs).filter(move => now.allows(move))
 }
 
