@@ -7,6 +7,7 @@ import ./rules/grid
 import ./rules/pig { Pig }
 import ./rules/review { Record, Review }
 import ./rules/situation { Move }
+import ./rules/slate { Slate }
 import ./settings
 import ./sound
 import ./words
@@ -16,7 +17,11 @@ const walking_pace = 250ms
 const working_time = 650ms
 
 live saved = storage.slot("diary", Diary {}, on.outside_change: follow_other_tab())
-pub live past = @saved.value
+live past = @saved.value
+
+// The slate is saved apart from the diary, so that no tab's save of a morning can undo a clearing.
+live saved_slate = storage.slot("slate", Slate())
+pub live tally = @saved_slate.value.tally(@past)
 
 var visit = @past.visit_to(
   wood_in_address() else @past.unfinished_wood() else unvisited_wood(),
@@ -177,6 +182,12 @@ pub fn go_home() {
 pub fn go_to_new_wood() {
   if @is_over and not @shows_review { save() }
   open(Visit { wood: unvisited_wood(), pig: @pig })
+}
+
+// Saving first brings in any morning that this tab hasn't heard of, or had no room to save.
+pub fn clear_tally() {
+  save()
+  @saved_slate.set(Slate.clearing(@past))
 }
 
 // Of two tabs that save at the same moment, the later writes a diary that lacks the other's save.

@@ -1,5 +1,5 @@
 // How the page puts times, chances and moves into words.
-import ./rules/diary { WoodNumber, wood_count }
+import ./rules/diary { Diary, WoodNumber, wood_count }
 import ./rules/grid
 import ./rules/hunt { Turn }
 import ./rules/pig { Pig, Reaction }
@@ -94,6 +94,10 @@ pub fn no_such_wood(opened: WoodNumber) -> Text {
 pub const no_such_pig = "There’s no such pig. The pigs are Clover, Pip and Duchess."
 
 pub fn pig_taken(pig: Pig) -> Text { "You took {pig.label} here, and a wood keeps its pig." }
+
+pub fn figures(tally: Diary) -> Text {
+  "won {tally.count(:won)}, drawn {tally.count(:drawn)} and lost {tally.count(:lost)}"
+}
 
 // A headline and its reason. The verdict was given when the morning ended, and the rival's score is
 // from his play today, so the two can differ.

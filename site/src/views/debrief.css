@@ -3,9 +3,6 @@
 .verdict { display: flex; flex-wrap: wrap; align-items: center; justify-content: space-between; gap: 12px; padding: 14px 18px; border-radius: 14px; background: var(--card) }
 .verdict h2 { margin: 0; font-size: 1.7rem; outline: none }
 .verdict p { margin: 2px 0 0; color: var(--foreground) }
-.verdict :is(.tally, .pig-tallies) { color: var(--muted-foreground); font-size: 0.88rem }
-.pig-tallies { display: flex; flex-wrap: wrap; column-gap: 16px }
-.badge { margin-right: 8px }
 
 .maps { display: grid; grid-template-columns: 1fr 1fr; gap: 8px }
 .maps > div { min-width: 0 }

@@ -11,6 +11,7 @@ import ../words
 import ./analysis { Comparison, Figures, Opinions }
 import ./map { WoodMap }
 import ./morning { Basket }
+import ./tally { Tally }
 
 // How long the replay takes over each minute of the morning.
 const replay_pace = 200ms
@@ -40,21 +41,7 @@ pub view Debrief(review: Review, verdict: Verdict) {
           " "
           <span class="pig-name">"You both hunted with {review.player.end.pig.label}."</span>
         </p>
-        <p class="tally">
-          if not game.saw_odds and not review.opinions.is_empty() {
-            <span class="badge primary">"Played with the odds hidden"</span>
-          }
-          "So far you’ve won {game.past.count(:won)}, drawn {game.past.count(:drawn)} "
-          "and lost {game.past.count(:lost)}."
-        </p>
-        <p class="pig-tallies">
-          for pig in game.past.pigs_in_tally() {
-            <span class="pig-tally">
-              "With {pig.label}: won {game.past.count_with(pig, :won)}, "
-              "drawn {game.past.count_with(pig, :drawn)} and lost {game.past.count_with(pig, :lost)}."
-            </span>
-          }
-        </p>
+        <Tally was_blind={not game.saw_odds and not review.opinions.is_empty()}/>
       </hgroup>
       <div class="row">
         <button on.click={share()}><Icon name={icons.link}/>"Copy this wood’s link"</button>

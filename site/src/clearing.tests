@@ -1,0 +1,123 @@
+// Page tests of clearing the tally. Heading home at once is a dead heat in wood 21, and loses in
+// the other woods here.
+import test_tabs { BrowserTab, css, open_blank_tab, wait }
+import ./player { dig, go_home, open_wood, saved_diary, text }
+
+with test_tabs
+
+const zeros = "So far you’ve won 0, drawn 0 and lost 0."
+const one_loss = "So far you’ve won 0, drawn 0 and lost 1."
+
+fn tallies(tab: BrowserTab) -> List<Text> { tab.texts(css(".tally, .pig-tally")) }
+
+fn give_up(tab: BrowserTab, address: Str) {
+  tab.visit(address)
+  go_home(tab)
+}
+
+fn clear(tab: BrowserTab) {
+  tab.click("Clear the tally")
+  tab.click("Clear it")
+}
+
+fn is_asking_about(tab: BrowserTab, figures: Str) -> Bool {
+  tab.is_visible("Clear the tally?") and text(tab, "dialog").contains(figures)
+}
+
+test "the tally is cleared only by a yes, starts again from zero, and can be cleared again" {
+  set_time_limit(240s)
+  tab = open_wood()
+  for (square, minutes) in [("K7", 1), ("B7", 7), ("C2", 1)] { dig(tab, square, minutes) }
+  give_up(tab, "/?wood=21")
+  give_up(tab, "/?wood=8&pig=duchess")
+  for presses_escape in [false, true] {
+    tab.click("Clear the tally")
+    expect is_asking_about(tab, "won 1, drawn 1 and lost 1.")
+    if presses_escape { tab.press("escape") } else { tab.click("Keep it") }
+    expect not tab.is_visible("Clear the tally?") and tab.stored(:local, "slate") is none
+    expect tallies(tab) == [
+      "So far you’ve won 1, drawn 1 and lost 1.",
+      "With Clover: won 1, drawn 1 and lost 0.",
+      "With Duchess: won 0, drawn 0 and lost 1.",
+    ]
+  }
+
+  clear(tab)
+  expect tallies(tab) == [zeros] and not tab.is_visible("Clear the tally")
+  expect text(tab, ".verdict h2") == "The Reverend takes the morning."
+  tab.click("Replay")
+  wait(1100ms)
+  expect text(tab, ".transport time") == "6:05"
+
+  give_up(tab, "/?wood=4242&pig=pip")
+  for _ in 0..2 {
+    expect tallies(tab) == [one_loss, "With Pip: won 0, drawn 0 and lost 1."]
+    expect tab.is_visible("Clear the tally")
+    tab.reload()
+  }
+
+  // The review opens with the focus on its headline, and the question with it on "Keep it".
+  for key in ["tab", "enter"] { tab.press(key) }
+  expect is_asking_about(tab, "won 0, drawn 0 and lost 1.") and tab.is_focused("Keep it")
+  for key in ["tab", "enter"] { tab.press(key) }
+  expect tallies(tab) == [zeros] and tab.is_focused(css(".overall"))
+  give_up(tab, "/?wood=18")
+  expect tallies(tab) == [one_loss, "With Clover: won 0, drawn 0 and lost 1."]
+}
+
+test "a diary from before there was a button keeps its figures, until they're cleared" {
+  set_time_limit(120s)
+  tab = open_wood()
+  tab.store(
+    :local,
+    "diary",
+    `{"visits":[{"wood":7,"pig":"clover","moves":[{"dig":[76,1]},{"dig":[67,7]},{"dig":[13,1]}],"saw_odds":true,"verdict":"won"},{"wood":8,"pig":"duchess","moves":[],"saw_odds":false,"verdict":"lost"}]}`,
+  )
+  give_up(tab, "/?wood=21")
+  expect text(tab, ".tally") == "So far you’ve won 1, drawn 1 and lost 1."
+  clear(tab)
+  give_up(tab, "/?wood=4242")
+  expect text(tab, ".tally") == one_loss
+}
+
+test "on a phone, the button shows without scrolling, and leaves the sound and the odds as set" {
+  set_time_limit(120s)
+  tab = open_blank_tab()
+  tab.add_touch_screen()
+  tab.resize(360, 640)
+  tab.set_frame_rate(2)
+  tab.visit("/?wood=4242")
+  for label in ["Mute", "Show the odds", "Head home", "Go home"] { tab.tap(label) }
+  button = tab.bounding_box("Clear the tally")
+  expect button.y >= 0.0 and button.y + button.height <= 640.0 and button.height >= 44.0
+  expect not tab.overflows_horizontally(css("html"))
+  for label in ["Clear the tally", "Clear it"] { tab.tap(label) }
+  expect tallies(tab) == [zeros]
+  tab.tap("Hunt another wood")
+  expect tab.is_visible("Unmute") and not tab.is_checked("Show the odds")
+}
+
+test "a clearing leaves the review as it was, and its wood finished and out of the tally" {
+  set_time_limit(120s)
+  tab = open_wood("/?wood=7&pig=pip")
+  dig(tab, "K7", 1)
+  go_home(tab)
+  tab.type("Time of the morning", "45")
+  parts = ".verdict h2, .reason, .pig-name, dd, td"
+  (review, diary) = (text(tab, parts), saved_diary(tab))
+  clear(tab)
+  expect text(tab, parts) == review and text(tab, ".transport time") == "6:45"
+  tab.visit("/?wood=7&pig=duchess")
+  expect text(tab, parts) == review and saved_diary(tab) == diary
+  expect tallies(tab) == [zeros] and not tab.is_visible("Clear the tally")
+}
+
+test "a morning that was unfinished at the clearing counts when it ends" {
+  set_time_limit(120s)
+  tab = open_wood()
+  dig(tab, "K7", 1)
+  give_up(tab, "/?wood=21")
+  clear(tab)
+  give_up(tab, "/?wood=7")
+  expect text(tab, ".reason, .tally") == "You found 1 truffle, and he found 3. | {one_loss}"
+}
