@@ -1,7 +1,9 @@
 // Page tests of clearing the tally. Heading home at once is a dead heat in wood 21, and loses in
 // the other woods here.
+import json
 import test_tabs { BrowserTab, css, open_blank_tab, wait }
-import ./player { dig, go_home, open_wood, saved_diary, text }
+import ./player { dig, go_home, open_wood, pick, saved_diary, text }
+import ./rules/diary { Diary, Visit }
 
 with test_tabs
 
@@ -120,4 +122,68 @@ test "a morning that was unfinished at the clearing counts when it ends" {
   clear(tab)
   give_up(tab, "/?wood=7")
   expect text(tab, ".reason, .tally") == "You found 1 truffle, and he found 3. | {one_loss}"
+}
+
+test "a clearing holds in other tabs, whether their mornings are over or under way" {
+  set_time_limit(120s)
+  (one, finished, hunting) = (open_wood("/?wood=21"), open_wood("/?wood=8"), open_wood())
+  dig(hunting, "K7", 1)
+  for tab in [one, finished] { go_home(tab) }
+  pick(hunting, "B7")
+  hunting.click("Sniff")
+  clear(one)
+  wait(3s)
+  expect tallies(finished) == [zeros] and not finished.is_visible("Clear the tally")
+  expect hunting.count(css(".notebook b")) == 2
+  go_home(hunting)
+  for tab in [one, finished, hunting] { expect text(tab, ".tally") == one_loss }
+}
+
+test "the question follows a morning that ends in another tab, and goes if that tab clears" {
+  set_time_limit(120s)
+  (one, other) = (open_wood("/?wood=21"), open_wood("/?wood=8"))
+  go_home(one)
+  one.click("Clear the tally")
+  go_home(other)
+  expect is_asking_about(one, "won 0, drawn 1 and lost 1.")
+  if each(true, false) { one.click("Clear it") } else { clear(other) }
+  for tab in [one, other] { expect tallies(tab) == [zeros] }
+  give_up(other, "/?wood=18")
+  expect text(one, ".tally") == one_loss and not one.is_visible("Clear the tally?")
+}
+
+test "a tab that has fallen behind asks about the mornings that it missed, and clears them" {
+  set_time_limit(120s)
+  tab = open_wood()
+  go_home(tab)
+  missed = Diary { visits: saved_diary(tab).visits + [Visit { wood: 21, verdict: :drawn }] }
+  tab.store(:local, "diary", json.encode(missed), is_heard: false)
+  tab.click("Clear the tally")
+  expect is_asking_about(tab, "won 0, drawn 1 and lost 1.")
+  tab.click("Clear it")
+  tab.reload()
+  expect tallies(tab) == [zeros] and saved_diary(tab) == missed
+}
+
+test "a tab that saves at the same moment as a clearing doesn't bring the old figures back" {
+  set_time_limit(120s)
+  tab = open_wood("/?wood=21")
+  go_home(tab)
+  earlier = saved_diary(tab)
+  give_up(tab, "/?wood=7")
+  clear(tab)
+  theirs = Diary { visits: earlier.visits + [Visit { wood: 8, moves: [:sniff(82)] }] }
+  tab.store(:local, "diary", json.encode(theirs))
+  tab.reload()
+  expect tallies(tab) == [zeros] and saved_diary(tab).visit_to(7).verdict == :lost
+}
+
+test "a double click on the button, or a second Enter, isn't a yes" {
+  set_time_limit(120s)
+  tab = open_wood()
+  go_home(tab)
+  tab.double_click("Clear the tally")
+  expect is_asking_about(tab, "won 0, drawn 0 and lost 1.")
+  tab.press("enter")
+  expect text(tab, ".tally") == one_loss and tab.is_focused("Clear the tally")
 }

@@ -184,6 +184,12 @@ pub fn go_to_new_wood() {
   open(Visit { wood: unvisited_wood(), pig: @pig })
 }
 
+// A tab that was frozen may have missed a morning or a clearing.
+pub fn read_tally_again() {
+  @saved.read_again()
+  @saved_slate.read_again()
+}
+
 // Saving first brings in any morning that this tab hasn't heard of, or had no room to save.
 pub fn clear_tally() {
   save()

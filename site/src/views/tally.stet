@@ -4,21 +4,27 @@ import ../game
 import ../words
 
 pub view Tally(was_blind: Bool) {
+  var is_asking = false
   live pigs = game.tally.pigs_in_tally()
   live figures = words.figures(game.tally)
 
-  action ask_to_clear() {
-    skip if running
+  // The question gives the figures that would go, so it starts again if another tab changes them.
+  task ask_to_clear {
+    run while @is_asking
+    restart on @figures
 
-    if await dialog.confirm(
+    detail = "So far you’ve {@figures}. Those figures will go for good, with each pig’s. Finished woods stay finished."
+    if not @pigs.is_empty() and await dialog.confirm(
       "Clear the tally?",
-      "So far you’ve {@figures}. Those figures will go for good, with each pig’s. Finished woods stay finished.",
+      detail,
       accept: "Clear it",
       decline: "Keep it",
       is_destructive: true,
     ) {
       game.clear_tally()
     }
+
+    @is_asking = false
   }
 
   // This takes the focus when the button goes.
@@ -28,7 +34,10 @@ pub view Tally(was_blind: Bool) {
       "So far you’ve {@figures}."
     </span>
     if not @pigs.is_empty() {
-      <button class="link" on.click={ask_to_clear()}>"Clear the tally"</button>
+      <button class="link" on.click={
+        game.read_tally_again()
+        @is_asking = true
+      }>"Clear the tally"</button>
     }
   </p>
   <p class="pig-tallies">
