@@ -2,8 +2,8 @@
 // the other woods here.
 import json
 import test_tabs { BrowserTab, css, open_blank_tab, wait }
-import ./player { dig, go_home, open_wood, pick, saved_diary, text }
-import ./rules/diary { Diary, Visit }
+import ./player { dig, go_home, open_wood, pick, saved_diary, sniff, text }
+import ./rules/diary { Diary, Visit, WoodNumber }
 
 with test_tabs
 
@@ -186,4 +186,74 @@ test "a double click on the button, or a second Enter, isn't a yes" {
   expect is_asking_about(tab, "won 0, drawn 0 and lost 1.")
   tab.press("enter")
   expect text(tab, ".tally") == one_loss and tab.is_focused("Clear the tally")
+}
+
+test "a morning that was saved as over, with no verdict, doesn't count if it's opened afterward" {
+  set_time_limit(120s)
+  tab = open_wood("/?wood=21")
+  old_win = Visit { wood: 7, moves: [:dig(76, 1), :dig(67, 7), :dig(13, 1)], saw_odds: true }
+  tab.store(:local, "diary", json.encode(Diary { visits: [old_win] }))
+  go_home(tab)
+  is_cleared = each(true, false)
+  if is_cleared { clear(tab) }
+  tab.visit("/?wood=7")
+  tab.click("See how he did")
+  tab.reload()
+  expect text(tab, ".verdict h2") == "You beat the Reverend!"
+  expect text(tab, ".tally")
+    == if is_cleared { zeros } else { "So far you’ve won 1, drawn 1 and lost 0." }
+}
+
+test "a cleared wood that's hunted again after the diary was lost is counted" {
+  set_time_limit(120s)
+  tab = open_wood()
+  go_home(tab)
+  clear(tab)
+  tab.store(:local, "diary", each(none, some("scribble")))
+  give_up(tab, "/?wood=7")
+  expect text(tab, ".tally") == one_loss
+}
+
+test "a tab that has missed a clearing doesn't undo it, whichever wood it goes home from" {
+  set_time_limit(120s)
+  wood: WoodNumber = each(7, 8)
+  tab = open_wood("/?wood={wood}")
+  theirs = Diary {
+    visits: [Visit { wood: 21, verdict: :drawn }, Visit { wood: 7, verdict: :lost }],
+  }
+
+  tab.store(:local, "diary", json.encode(theirs), is_heard: false)
+  tab.store(:local, "slate", `{"cleared":[21,7]}`, is_heard: false)
+  go_home(tab)
+  for _ in 0..2 {
+    expect text(tab, ".tally") == if wood == 7 { zeros } else { one_loss }
+    tab.reload()
+  }
+}
+
+test "a clearing includes the open morning, even if there was no room to save that" {
+  set_time_limit(120s)
+  tab = open_wood()
+  tab.set_storage_full(true)
+  go_home(tab)
+  tab.set_storage_full(false)
+  tab.click("Clear the tally")
+  expect is_asking_about(tab, "won 0, drawn 0 and lost 1.")
+  tab.click("Clear it")
+  tab.reload()
+  expect text(tab, ".verdict h2, .tally") == "The Reverend takes the morning. | {zeros}"
+}
+
+test "a clearing that there's no room for says so, and is saved with the next save" {
+  set_time_limit(120s)
+  tab = open_wood("/?wood=21")
+  go_home(tab)
+  tab.set_storage_full(true)
+  clear(tab)
+  expect tallies(tab) == [zeros] and tab.screen().contains("couldn't be saved")
+  tab.set_storage_full(false)
+  tab.click("Hunt another wood")
+  sniff(tab, "F8")
+  tab.visit("/?wood=21")
+  expect tallies(tab) == [zeros]
 }

@@ -141,7 +141,13 @@ task note_a_look_at_the_odds {
 task count_an_old_morning {
   restart on @visit
 
-  if @is_over and @verdict is none { save() }
+  if not @is_over or @verdict is not none { return }
+  wood = @wood_number
+  @saved_slate.change(it => it.note_old_ending(wood))
+
+  // With its verdict already given, the save doesn't take it for a morning that has just ended.
+  @visit.verdict = @review?.verdict()
+  save()
 }
 
 pub fn choose_pig(chosen: Pig) {
@@ -231,8 +237,16 @@ fn open(take visit: Visit) {
 // also why a move that has only begun doesn't call it.
 pub fn save() -> ignorable Bool {
   // A verdict is saved with the move that ends the morning, and is never given again.
-  if @verdict is none { @visit.verdict = @review?.verdict() }
-  write_in_diary()
+  (wood, is_ending) = (@wood_number, @is_over and @verdict is none)
+  if is_ending { @visit.verdict = @review?.verdict() }
+  is_taken = write_in_diary()
+
+  // The slate is only written if it has to be, since that could overwrite another tab's clearing.
+  if is_ending and is_taken and @saved_slate.value.leaves_out(wood) {
+    @saved_slate.change(it => it.note_ending(wood))
+  }
+
+  is_taken
 }
 
 // A tab that was frozen may not have heard what another did in this wood, so it goes by what the
@@ -240,6 +254,9 @@ pub fn save() -> ignorable Bool {
 fn write_in_diary() -> Bool {
   latest = @visit
   is_taken = @saved.change(it => it.write(latest))
+
+  // There may be a clearing that this tab had no room to save, or one that it hasn't heard of.
+  if @saved_slate.has_failed { @saved_slate.change(_ => {}) } else { @saved_slate.read_again() }
   catch_up()
   is_taken
 }

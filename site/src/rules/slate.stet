@@ -25,6 +25,25 @@ pub fn Slate.clearing(diary: Diary) -> Slate {
 
 pub fn Slate.leaves_out(self, wood: WoodNumber) -> Bool { @cleared.has(wood) }
 
+// A wood can be hunted again if the diary was lost, and then its new morning counts.
+pub fn Slate.note_ending(edit self, wood: WoodNumber) {
+  claim every other: WoodNumber {
+    @leaves_out(other) == (other != wood and (old self).leaves_out(other))
+  }
+
+  @cleared.swap_remove(wood)
+}
+
+// A morning that an earlier version saved as over, with no verdict, ended before any clearing.
+pub fn Slate.note_old_ending(edit self, wood: WoodNumber) {
+  spec was_cleared = any other: WoodNumber { (old self).leaves_out(other) }
+  claim every other: WoodNumber {
+    @leaves_out(other) == if other == wood { was_cleared } else { (old self).leaves_out(other) }
+  }
+
+  if not @cleared.is_empty() { @cleared.add(wood) }
+}
+
 // The part of the diary that the tally counts.
 pub fn Slate.tally(self, diary: Diary) -> Diary {
   Diary { visits: diary.visits.filter(visit => not @leaves_out(visit.wood)) }
