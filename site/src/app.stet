@@ -9,6 +9,7 @@ import widgets/toasts
 import ./commands
 import ./game
 import ./paint/pen { CanvasScribe, Scribe }
+import ./rules/slate { Slate }
 import ./sound { BrowserSpeaker, Speaker }
 import ./views/debrief { Debrief }
 import ./views/hunting { Hunting }
@@ -21,6 +22,10 @@ with Scribe = CanvasScribe {}
 
 // A sound tells what a move found, so it's only played once the diary has taken the move.
 claim before Speaker.play(_) { game.save returned true }
+
+// The tally is only cleared by a yes to its own question.
+claim before game.clear_tally() { dialog.confirm(title: "Clear the tally?") returned true }
+claim never uses Slate.clearing except [game.clear_tally]
 
 view Page() {
   <main class="dark" on.keydown={commands.press(event)}>

@@ -256,7 +256,12 @@ fn write_in_diary() -> Bool {
   is_taken = @saved.change(it => it.write(latest))
 
   // There may be a clearing that this tab had no room to save, or one that it hasn't heard of.
-  if @saved_slate.has_failed { @saved_slate.change(_ => {}) } else { @saved_slate.read_again() }
+  if @saved_slate.has_failed {
+    @saved_slate.change(_ => {})
+  } else {
+    @saved_slate.read_again()
+  }
+
   catch_up()
   is_taken
 }

@@ -14,13 +14,14 @@ pub view Tally(was_blind: Bool) {
     restart on @figures
 
     detail = "So far you’ve {@figures}. Those figures will go for good, with each pig’s. Finished woods stay finished."
-    if not @pigs.is_empty() and await dialog.confirm(
-      "Clear the tally?",
-      detail,
-      accept: "Clear it",
-      decline: "Keep it",
-      is_destructive: true,
-    ) {
+    if not @pigs.is_empty()
+        and await dialog.confirm(
+          "Clear the tally?",
+          detail,
+          accept: "Clear it",
+          decline: "Keep it",
+          is_destructive: true,
+        ) {
       game.clear_tally()
     }
 
@@ -30,14 +31,21 @@ pub view Tally(was_blind: Bool) {
   // This takes the focus when the button goes.
   <p class="overall" tabindex="-1">
     <span class="tally">
-      if was_blind { <span class="badge primary">"Played with the odds hidden"</span> }
+      if was_blind {
+        <span class="badge primary">"Played with the odds hidden"</span>
+      }
       "So far you’ve {@figures}."
     </span>
     if not @pigs.is_empty() {
-      <button class="link" on.click={
-        game.read_tally_again()
-        @is_asking = true
-      }>"Clear the tally"</button>
+      <button
+        class="link"
+        on.click={
+          game.read_tally_again()
+          @is_asking = true
+        }
+      >
+        "Clear the tally"
+      </button>
     }
   </p>
   <p class="pig-tallies">
