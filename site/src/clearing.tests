@@ -2,7 +2,7 @@
 // the other woods here.
 import json
 import test_tabs { BrowserTab, css, open_blank_tab, wait }
-import ./player { dig, go_home, open_wood, pick, saved_diary, sniff, text }
+import ./player { clear, dig, go_home, open_wood, pick, saved_diary, sniff, text }
 import ./rules/diary { Diary, Visit, WoodNumber }
 
 with test_tabs
@@ -15,11 +15,6 @@ fn tallies(tab: BrowserTab) -> List<Text> { tab.texts(css(".tally, .pig-tally"))
 fn give_up(tab: BrowserTab, address: Str) {
   tab.visit(address)
   go_home(tab)
-}
-
-fn clear(tab: BrowserTab) {
-  tab.click("Clear the tally")
-  tab.click("Clear it")
 }
 
 fn is_asking_about(tab: BrowserTab, figures: Str) -> Bool {

@@ -73,3 +73,12 @@ pub fn go_home(tab: BrowserTab) {
   tab.click("Head home")
   tab.click("Go home")
 }
+
+pub fn clear(tab: BrowserTab) {
+  tab.click("Clear the tally")
+  tab.click("Clear it")
+}
+
+pub fn is_warned(tab: BrowserTab) -> Bool {
+  tab.screen().contains("Your changes couldn't be saved on this device.")
+}
