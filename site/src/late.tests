@@ -1,7 +1,7 @@
 // Page tests of saves that had no room. Heading home at once is a dead heat in wood 21, and loses
 // in woods 7 and 8.
 import test_tabs { BrowserTab }
-import ./player { dig, go_home, is_warned, open_wood, saved_diary, sniff, text }
+import ./player { clear, dig, go_home, is_warned, open_wood, saved_diary, sniff, text }
 import ./rules/diary { Visit }
 
 with test_tabs
@@ -69,5 +69,47 @@ test "where two tabs played a wood differently, the stored morning stands" {
   one.click("Hunt another wood")
   sniff(one, "F8")
   expect saved_diary(one).visit_to(7) == Visit { wood: 7, verdict: :lost }
+  expect text(other, ".tally") == tally(0, 0, 1)
+}
+
+test "a clearing by a tab that had no room for its morning brings none back" {
+  set_time_limit(180s)
+  one = open_wood("/?wood=21")
+  with_no_room(one, () => go_home(one))
+  other = give_up_in_new_tab(8)
+  clear(other)
+  expect text(one, ".tally") == tally(0, 1, 0)
+  clear(one)
+  for tab in [other, one] {
+    expect text(tab, ".tally") == tally(0, 0, 0)
+    tab.reload()
+    expect text(tab, ".tally") == tally(0, 0, 0)
+  }
+
+  expect text(one, ".verdict h2") == "It’s a dead heat."
+  expect text(other, ".verdict h2") == "The Reverend takes the morning."
+}
+
+test "a tab that had no room for its clearing follows another tab's" {
+  set_time_limit(120s)
+  one = give_up_in_new_tab(21)
+  with_no_room(one, () => clear(one))
+  other = give_up_in_new_tab(8)
+  clear(other)
+  for tab in [one, other] { expect text(tab, ".tally") == tally(0, 0, 0) }
+
+  one.click("Hunt another wood")
+  go_home(one)
+  expect text(one, ".tally") == text(other, ".tally")
+  expect [tally(0, 1, 0), tally(0, 0, 1)].has(text(one, ".tally"))
+}
+
+test "a late clearing doesn't take a morning that ended after it" {
+  set_time_limit(120s)
+  one = give_up_in_new_tab(21)
+  with_no_room(one, () => clear(one))
+  other = give_up_in_new_tab(8)
+  one.click("Hunt another wood")
+  sniff(one, "F8")
   expect text(other, ".tally") == tally(0, 0, 1)
 }
