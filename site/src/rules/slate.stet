@@ -26,6 +26,30 @@ pub fn Slate.clearing(diary: Diary) -> Slate {
 
 pub fn Slate.leaves_out(self, wood: WoodNumber) -> Bool { @cleared.has(wood) }
 
+pub fn Slate.joined_with(self, other: Slate) -> Slate {
+  Slate { cleared: @cleared.union(other.cleared) }
+}
+
+pub fn Slate.shared_with(self, other: Slate) -> Slate {
+  Slate { cleared: @cleared.intersection(other.cleared) }
+}
+
+pub fn Slate.without(self, other: Slate) -> Slate {
+  Slate { cleared: @cleared.difference(other.cleared) }
+}
+
+// Just the woods whose finished mornings the diary has.
+pub fn Slate.within(self, diary: Diary) -> Slate {
+  var cleared = Set<WoodNumber>()
+  for visit in diary.visits {
+    if visit.verdict is not none and @leaves_out(visit.wood) { cleared.add(visit.wood) }
+  }
+
+  Slate { cleared }
+}
+
+pub fn Slate.leave_out(edit self, wood: WoodNumber) { @cleared.add(wood) }
+
 // A wood can be hunted again if the diary was lost, and then its new morning counts.
 pub fn Slate.note_ending(edit self, wood: WoodNumber) {
   claim every other: WoodNumber {
