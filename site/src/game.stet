@@ -2,12 +2,13 @@
 import router
 import storage
 import widgets/toasts
-import ./rules/diary { Diary, Visit, WoodNumber, wood_count }
+import ./rules/backlog { Occasion }
+import ./rules/diary { Visit, WoodNumber, wood_count }
 import ./rules/grid
 import ./rules/pig { Pig }
 import ./rules/review { Record, Review }
 import ./rules/situation { Move }
-import ./rules/slate { Slate }
+import ./saves
 import ./settings
 import ./sound
 import ./words
@@ -16,12 +17,9 @@ import ./words
 const walking_pace = 250ms
 const working_time = 650ms
 
-live saved = storage.slot("diary", Diary {}, on.outside_change: follow_other_tab())
-live past = @saved.value
-
-// The slate is saved apart from the diary, so that no tab's save of a morning can undo a clearing.
-live saved_slate = storage.slot("slate", Slate())
-pub live tally = @saved_slate.value.tally(@past)
+live past = saves.ledger.diary
+pub live tally = saves.ledger.slate.tally(@past)
+live other_tabs = storage.watch("diary", on.outside_change: follow_other_tab())
 
 var visit = @past.visit_to(
   wood_in_address() else @past.unfinished_wood() else unvisited_wood(),
@@ -128,6 +126,14 @@ task say_which_pig_was_taken {
   await warn(words.pig_taken(@pig))
 }
 
+// Once it's dismissed, this comes back for an ending or a clearing, but not for every move.
+task warn_of_no_room {
+  run while saves.is_behind
+  restart on saves.milestones
+
+  await warn(words.no_room)
+}
+
 // A morning counts as played by instinct unless the odds were on show at some point after its first
 // move.
 task note_a_look_at_the_odds {
@@ -142,12 +148,8 @@ task count_an_old_morning {
   restart on @visit
 
   if not @is_over or @verdict is not none { return }
-  wood = @wood_number
-  @saved_slate.change(it => it.note_old_ending(wood))
-
-  // With its verdict already given, the save doesn't take it for a morning that has just ended.
   @visit.verdict = @review?.verdict()
-  save()
+  _ = write_in_diary(:old_ending)
 }
 
 pub fn choose_pig(chosen: Pig) {
@@ -163,7 +165,7 @@ pub action make(move: Move) {
   @doing = move
 
   // The pig is saved as she sets off, so that a reload or another tab can't swap her on the way.
-  if not @is_pig_fixed and not write_in_diary() { return }
+  if not @is_pig_fixed and not write_in_diary(:ordinary) { return }
   await sleep(walking_pace * grid.walk_minutes(@now.pig_at, move.square()) + working_time)
   @doing = none
   outcome = @hunt.play(move) else return
@@ -190,23 +192,18 @@ pub fn go_to_new_wood() {
   open(Visit { wood: unvisited_wood(), pig: @pig })
 }
 
-// A tab that was frozen may have missed a morning or a clearing.
-pub fn read_tally_again() {
-  @saved.read_again()
-  @saved_slate.read_again()
-}
-
-// Saving first brings in any morning that this tab hasn't heard of, or had no room to save.
+// Saving first puts this morning back in a diary that has lost it, so that it's cleared too.
 pub fn clear_tally() {
   save()
-  @saved_slate.set(Slate.clearing(@past))
+  saves.clear_tally()
 }
 
 // Of two tabs that save at the same moment, the later writes a diary that lacks the other's save.
 // The tab that lost it then saves it again. A diary that's been erased or can't be read is left
 // alone until the next move.
-fn follow_other_tab() {
-  if @saved.found is none { return }
+pub fn follow_other_tab() {
+  saves.read_again()
+  if not saves.has_stored_diary { return }
   is_ahead = if @past.find(@visit.wood) is some(theirs) {
     @visit.adds_to(theirs)
   } else {
@@ -237,31 +234,15 @@ fn open(take visit: Visit) {
 // also why a move that has only begun doesn't call it.
 pub fn save() -> ignorable Bool {
   // A verdict is saved with the move that ends the morning, and is never given again.
-  (wood, is_ending) = (@wood_number, @is_over and @verdict is none)
+  is_ending = @is_over and @verdict is none
   if is_ending { @visit.verdict = @review?.verdict() }
-  is_taken = write_in_diary()
-
-  // The slate is only written if it has to be, since that could overwrite another tab's clearing.
-  if is_ending and is_taken and @saved_slate.value.leaves_out(wood) {
-    @saved_slate.change(it => it.note_ending(wood))
-  }
-
-  is_taken
+  write_in_diary(if is_ending { :ending } else { :ordinary })
 }
 
 // A tab that was frozen may not have heard what another did in this wood, so it goes by what the
 // diary has afterward.
-fn write_in_diary() -> Bool {
-  latest = @visit
-  is_taken = @saved.change(it => it.write(latest))
-
-  // There may be a clearing that this tab had no room to save, or one that it hasn't heard of.
-  if @saved_slate.has_failed {
-    @saved_slate.change(_ => {})
-  } else {
-    @saved_slate.read_again()
-  }
-
+fn write_in_diary(occasion: Occasion) -> Bool {
+  is_taken = saves.write(@visit, occasion)
   catch_up()
   is_taken
 }

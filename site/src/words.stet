@@ -93,6 +93,8 @@ pub fn no_such_wood(opened: WoodNumber) -> Text {
 
 pub const no_such_pig = "There’s no such pig. The pigs are Clover, Pip and Duchess."
 
+pub const no_room = "Your changes couldn't be saved on this device."
+
 pub fn pig_taken(pig: Pig) -> Text { "You took {pig.label} here, and a wood keeps its pig." }
 
 pub fn figures(tally: Diary) -> Text {

@@ -40,7 +40,7 @@ pub view Tally(was_blind: Bool) {
       <button
         class="link"
         on.click={
-          game.read_tally_again()
+          game.follow_other_tab()
           @is_asking = true
         }
       >
