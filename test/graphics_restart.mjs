@@ -9,6 +9,7 @@ import { createServer } from "node:http";
 import { tmpdir } from "node:os";
 import { extname, join } from "node:path";
 import { setTimeout as sleep } from "node:timers/promises";
+import { isDeepStrictEqual } from "node:util";
 
 const { CHROME, CHROME_PATH, SITE, SKIP_FILE } = process.env;
 const chromium = [CHROME, CHROME_PATH, "chromium", "chromium-browser", "google-chrome"]
@@ -92,7 +93,22 @@ const colors = (selector, points) => inPage((selector, points) => (
   })
 ), selector, points);
 
+// Every canvas on the page, as the colors of a grid of points. With motion reduced they hold still.
+function pictures() {
+  const shares = Array.from({ length: 24 }, (_, step) => (step + 0.5) / 24);
+  return colors("canvas", shares.flatMap(x => shares.map(y => [x, y])));
+}
+
+// Whatever pictures the screen has, each must come back as it was, and so must its words.
 async function restartGraphics() {
+  const before = await eventually(async () => {
+    const first = await pictures();
+    await sleep(500);
+    assert.deepEqual(await pictures(), first, "the pictures are still changing");
+    return first;
+  });
+
+  const words = await text("main");
   await inPage(() => {
     window.wasRestored = false;
     document.addEventListener("contextrestored", () => { window.wasRestored = true; }, true);
@@ -100,6 +116,12 @@ async function restartGraphics() {
 
   await send("Browser.crashGpuProcess");
   await eventually(async () => assert(await inPage(() => window.wasRestored), "no canvas was lost"));
+  await eventually(async () => {
+    const changed = (await pictures()).filter((picture, at) => !isDeepStrictEqual(picture, before[at]));
+    assert.equal(changed.length, 0, `${changed.length} of ${before.length} pictures didn't come back`);
+  });
+
+  assert.equal(await text("main"), words);
 }
 
 async function expectWood(mapCount) {
@@ -123,15 +145,19 @@ async function play() {
   ({ sessionId } = await send("Target.attachToTarget", { targetId, flatten: true }));
   await eventually(() => expectWood(1));
   await restartGraphics();
-  await eventually(() => expectWood(1));
-  await eventually(expectKeyAndPortraits);
+  await expectWood(1);
+  await expectKeyAndPortraits();
   assert.equal(await text(".clock b"), "6:00");
+
+  await inPage(() => document.querySelector(".sniff button").click());
+  await eventually(async () => assert.equal(await text(".clock b"), "6:03"));
+  await restartGraphics();
 
   await click("Head home");
   await click("Go home");
   await eventually(() => expectWood(2));
   await restartGraphics();
-  await eventually(() => expectWood(2));
+  await expectWood(2);
 }
 
 try {
