@@ -16,17 +16,19 @@ table promise(species: Species) -> Str {
 // Gives a pen whose origin is a little below the middle, since a tree is taller than its square.
 fn sample_pen(canvas: HTMLCanvasElement) -> Pen {
   pen = canvas.get_context("2d") else panic("this browser has no 2D canvas")
-  pen.translate(50, 54)
+  pen.set_transform(1, 0, 0, 1, 50, 54)
   pen
 }
 
+// `on.ready` paints it, and does so again whenever a restart of the browser's graphics has wiped
+// it.
 pub view Sample(on.ready: Pen) {
-  <canvas
-    width="100"
-    height="100"
-    aria-hidden="true"
-    on.mount={on.ready(sample_pen(element))}
-  ></canvas>
+  fn keep_painted(canvas: HTMLCanvasElement) {
+    on.ready(sample_pen(canvas))
+    canvas.on_contextrestored(_ => on.ready(sample_pen(canvas)))
+  }
+
+  <canvas width="100" height="100" aria-hidden="true" on.mount={keep_painted(element)}></canvas>
 }
 
 pub view Legend() {

@@ -10,15 +10,6 @@ import ../rules/wood { Wood }
 // A map that's narrower than this, in CSS pixels, gets larger numbers.
 const small_width = 600
 
-// The ground is slow to paint, so it's kept for as long as the wood and the canvas's size stay.
-type Backdrop { canvas: HTMLCanvasElement, wood: Wood, pixels: Int }
-
-fn Backdrop.new(wood: Wood, pixels: Int) -> Backdrop {
-  canvas = document.create_element("canvas")
-  ground.paint(fit(canvas, pixels), wood)
-  Backdrop { canvas, wood, pixels }
-}
-
 fn pixels_across(canvas: HTMLCanvasElement) -> Int {
   (F64(canvas.client_width) * window.device_pixel_ratio).round().to_int_clamped(100, 2400)
 }
@@ -46,15 +37,27 @@ pub fn square_at(event: PointerEvent) -> Square? {
 pub view WoodMap(shown: Scene, label: Str) {
   live latest = shown
 
+  // The ground is slow to paint, so it's kept on a backdrop. This is the wood that's there, and its
+  // width in pixels.
+  var on_backdrop: (Wood, Int)? = none
+
   fn animate(canvas: HTMLCanvasElement) {
-    var backdrop = Backdrop(@latest.record.end.wood, pixels_across(canvas))
+    backdrop = document.create_element("canvas")
+
+    // When the browser restarts its graphics, it gives each canvas back blank, in no set order.
+    for lost in [canvas, backdrop] { lost.on_contextrestored(_ => @on_backdrop = none) }
+
     var motion = Motion(@latest.record, @latest.destination())
     var last_frame: F64? = none
     loop {
       (wood, pixels) = (@latest.record.end.wood, pixels_across(canvas))
-      if backdrop.pixels != pixels or backdrop.wood != wood { backdrop = Backdrop(wood, pixels) }
+      if @on_backdrop != (wood, pixels) {
+        ground.paint(fit(backdrop, pixels), wood)
+        @on_backdrop = (wood, pixels)
+      }
+
       pen = fit(canvas, pixels)
-      pen.draw_image(backdrop.canvas, 0, 0, map_width, map_height)
+      pen.draw_image(backdrop, 0, 0, map_width, map_height)
       scene.paint(pen, @latest, motion, canvas.client_width < small_width)
 
       frame = await Window.next_frame()
