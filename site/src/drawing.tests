@@ -1,6 +1,6 @@
 // Page tests that read the map's pixels back. The wind's gusts are stilled, so that none gets in
 // the way.
-import test_tabs { BrowserTab, TestColor, wait }
+import test_tabs { BrowserTab, TestColor, css, wait }
 import ./player { color, dig, go_home, hover, open_wood, sniff }
 
 with test_tabs
@@ -13,8 +13,8 @@ fn still_wood() -> BrowserTab {
 }
 
 // Loam is painted green, clay red and stony soil a bluish gray.
-fn strongest_primary(tab: BrowserTab, square: Str, y: F64) -> Text {
-  pixel = color(tab, square, y: y)
+fn strongest_primary(tab: BrowserTab, square: Str, y: F64, map: Str = ".map") -> Text {
+  pixel = color(tab, square, y: y, map: map)
   [(pixel.r, "red"), (pixel.g, "green"), (pixel.b, "blue")].max()?.1 else ""
 }
 
@@ -145,4 +145,15 @@ test "each pig has her own coat, on the map and on both sides of the replay" {
   tab.type("Time of the morning", "0")
   wait(1s)
   expect [coat(tab, ".mine .map"), coat(tab, ".theirs .map")] == [expected, expected]
+}
+
+// A new canvas is 300 by 150 pixels, and the review's maps are 300 wide on a phone of 320.
+test "the whole wood is drawn in proportion, even on a map that's as wide as a new canvas" {
+  tab = still_wood()
+  tab.resize(320, 640)
+  go_home(tab)
+  wait(1s)
+  expect tab.bounding_box(css(".mine .map")).width == 300.0
+  expect ["K5", "G4", "A2"].map(square => strongest_primary(tab, square, -30.0, map: ".mine .map"))
+    == ["green", "red", "blue"]
 }
