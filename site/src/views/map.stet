@@ -17,9 +17,10 @@ fn pixels_across(canvas: HTMLCanvasElement) -> Int {
 // Sizes a canvas, and gives a pen for it that works in the map's units.
 fn fit(canvas: HTMLCanvasElement, pixels: Int) -> Pen {
   scale = F64(pixels) / map_width
-  if canvas.width != pixels {
+  height = (map_height * scale).round().to_int_clamped()
+  if canvas.width != pixels or canvas.height != height {
     canvas.width = pixels
-    canvas.height = (map_height * scale).round().to_int_clamped()
+    canvas.height = height
   }
 
   pen = canvas.get_context("2d") else panic("this browser has no 2D canvas")
@@ -77,7 +78,6 @@ pub view WoodMap(shown: Scene, label: Str) {
 
   <canvas
     class="map"
-    width="1"
     on.mount={await animate(element)}
     role="img"
     aria-label={label}
