@@ -1,6 +1,8 @@
 // Page tests of a phone that's on its side.
 import test_tabs { BrowserTab, css, open_blank_tab, wait }
-import ./player { text }
+import ./player { open_saved, text }
+import ./rules/diary { Visit }
+import ./rules/situation { Move }
 
 with test_tabs
 
@@ -48,4 +50,44 @@ test "upright, a phone's map still has the screen's width" {
   tab = open_on_phone(360, 640)
   expect_ready_to_hunt(tab, 360, 640)
   expect tab.bounding_box(css(".map")).width == 352.0
+}
+
+// The shortest of these are what's left of a screen below the browser's own bars.
+const screens: List<(Int, Int)> = [
+  (568, 320), (640, 280), (667, 375), (740, 360), (750, 340), (812, 375), (915, 412), (956, 440),
+]
+
+test "on any phone's side, all that's needed next is in view, however the morning stands" {
+  set_time_limit(240s)
+  tab = open_on_phone(640, 360)
+
+  // These are dawn, the wind's first shift, a finished hole, and the last minutes.
+  mornings: List<List<Move>> = [
+    [],
+    List.filled(14, Move.sniff(82)),
+    [:dig(54, 5)],
+    List.filled(39, Move.sniff(82)),
+  ]
+
+  for moves in mornings {
+    if not moves.is_empty() { open_saved(tab, Visit { wood: 7, moves }) }
+    for (width, height) in screens {
+      tab.resize(width, height)
+      expect_ready_to_hunt(tab, width, height)
+      expect_in_view(tab, width, height, ["Minutes of digging", "Head home", css(".basket")])
+      expect not tab.overflows_horizontally(css(".morning, .forecast li, .choice button, aside"))
+    }
+  }
+
+  open_saved(tab, Visit { wood: 7, moves: [:dig(76, 1), :dig(67, 7), :dig(13, 1)] })
+  for (width, height) in screens {
+    tab.resize(width, height)
+    expect_in_view(tab, width, height, [css(".map"), css(".clock"), "See how he did"])
+  }
+
+  tab.tap("See how he did")
+  for (width, height) in screens {
+    tab.resize(width, height)
+    expect not tab.overflows_horizontally(css("html"))
+  }
 }
