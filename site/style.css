@@ -35,6 +35,16 @@ main {
   main { padding-inline: 4px }
 }
 
+/* A phone on its side gives the map and its clock the whole height, and has the rest beside them. */
+@media (min-width: 560px) and (max-width: 1000px) and (max-height: 500px) {
+  main:has(.hunting) {
+    display: grid;
+    grid-template: auto 1fr / max(320px, min((100dvh - 44px) * 940 / 700, 100vw - 296px)) minmax(0, 1fr);
+    column-gap: 4px;
+    padding: 0 4px;
+  }
+}
+
 h1, h2, h3 { font-family: var(--font-heading); letter-spacing: 0 }
 
 .map { display: block; width: 100%; aspect-ratio: 940 / 700 }

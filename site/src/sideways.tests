@@ -1,5 +1,5 @@
 // Page tests of a phone that's on its side.
-import test_tabs { BrowserTab, css, open_blank_tab, wait }
+import test_tabs { BrowserTab, becomes_true, css, open_blank_tab, wait }
 import ./player { open_saved, text }
 import ./rules/diary { Visit }
 import ./rules/situation { Move }
@@ -46,6 +46,13 @@ test "on its side, a phone shows the map, the clock and both moves, before and a
   expect_ready_to_hunt(tab, width, height)
 }
 
+test "the map and the clock stay in view while the panel is scrolled" {
+  tab = open_on_phone(844, 390)
+  tab.scroll_by(css(".report"), 0.0, 1000.0)
+  expect becomes_true(10s, () => tab.bounding_box(css(".soils")).y < 340.0)
+  expect_in_view(tab, 844, 390, [css(".map"), css(".clock"), css(".soils")])
+}
+
 test "upright, a phone's map still has the screen's width" {
   tab = open_on_phone(360, 640)
   expect_ready_to_hunt(tab, 360, 640)
@@ -54,7 +61,8 @@ test "upright, a phone's map still has the screen's width" {
 
 // The shortest of these are what's left of a screen below the browser's own bars.
 const screens: List<(Int, Int)> = [
-  (568, 320), (640, 280), (667, 375), (740, 360), (750, 340), (812, 375), (915, 412), (956, 440),
+  (568, 320), (640, 280), (667, 375), (740, 360), (750, 340), (812, 375), (830, 500), (915, 412),
+  (956, 440),
 ]
 
 test "on any phone's side, all that's needed next is in view, however the morning stands" {

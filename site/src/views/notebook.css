@@ -11,6 +11,6 @@ li { display: flex; gap: 10px; margin: 0; padding: 4px 2px; border-top: 1px soli
 li b { margin-left: auto }
 time { color: var(--muted-foreground); font-variant-numeric: tabular-nums }
 
-@media (max-width: 820px) {
+@media (max-width: 820px), (max-width: 1000px) and (max-height: 500px) {
   .notebook { flex: none; max-height: 14rem }
 }
