@@ -79,6 +79,10 @@ pub fn Diary.write(edit self, take visit: Visit) -> Bool {
   claim @find(old visit.wood)?.pig == taken.pig
   claim every other in old @visits { other.wood == old visit.wood or @visits.has(other) }
 
+  claim every wood: WoodNumber {
+    wood == old visit.wood or @find(wood) == (old self).find(wood)
+  }
+
   // Whatever is written, no wood's verdict changes, and none of its moves is taken back.
   claim every wood: WoodNumber {
     (was, now) = ((old self).visit_to(wood), @visit_to(wood))

@@ -27,10 +27,18 @@ pub fn Slate.clearing(diary: Diary) -> Slate {
 pub fn Slate.leaves_out(self, wood: WoodNumber) -> Bool { @cleared.has(wood) }
 
 pub fn Slate.joined_with(self, other: Slate) -> Slate {
+  claim every wood: WoodNumber {
+    result.leaves_out(wood) == (@leaves_out(wood) or other.leaves_out(wood))
+  }
+
   Slate { cleared: @cleared.union(other.cleared) }
 }
 
 pub fn Slate.shared_with(self, other: Slate) -> Slate {
+  claim every wood: WoodNumber {
+    result.leaves_out(wood) == (@leaves_out(wood) and other.leaves_out(wood))
+  }
+
   Slate { cleared: @cleared.intersection(other.cleared) }
 }
 
@@ -40,12 +48,12 @@ pub fn Slate.without(self, other: Slate) -> Slate {
 
 // Just the woods whose finished mornings the diary has.
 pub fn Slate.within(self, diary: Diary) -> Slate {
-  var cleared = Set<WoodNumber>()
-  for visit in diary.visits {
-    if visit.verdict is not none and @leaves_out(visit.wood) { cleared.add(visit.wood) }
+  claim every wood: WoodNumber {
+    result.leaves_out(wood) == (@leaves_out(wood) and Slate.clearing(diary).leaves_out(wood))
   }
 
-  Slate { cleared }
+  ended = diary.visits.filter(visit => visit.verdict is not none).map(visit => visit.wood)
+  Slate { cleared: @cleared.intersection(Set.of(ended)) }
 }
 
 pub fn Slate.leave_out(edit self, wood: WoodNumber) { @cleared.add(wood) }

@@ -76,10 +76,5 @@ pub view WoodMap(shown: Scene, label: Str) {
     }
   }
 
-  <canvas
-    class="map"
-    on.mount={await animate(element)}
-    role="img"
-    aria-label={label}
-  ></canvas>
+  <canvas class="map" on.mount={await animate(element)} role="img" aria-label={label}></canvas>
 }
