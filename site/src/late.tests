@@ -113,3 +113,19 @@ test "a late clearing doesn't take a morning that ended after it" {
   sniff(one, "F8")
   expect text(other, ".tally") == tally(0, 0, 1)
 }
+
+test "a setting that had no room shares the one warning, and is saved beside another tab's" {
+  set_time_limit(120s)
+  (one, other) = (open_wood(), open_wood("/?wood=8"))
+  with_no_room(one, () => {
+    one.click("Mute")
+    sniff(one, "F8")
+  })
+
+  other.click("Show the odds")
+  expect not one.is_checked("Show the odds") and one.is_visible("Unmute")
+  expect is_warned(one) and one.count("Dismiss") == 1
+  sniff(one, "F8")
+  expect not other.is_checked("Show the odds") and other.is_visible("Unmute")
+  expect not is_warned(one)
+}
