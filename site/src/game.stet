@@ -128,7 +128,7 @@ task say_which_pig_was_taken {
 
 // Once it's dismissed, this comes back for an ending or a clearing, but not for every move.
 task warn_of_no_room {
-  run while saves.is_behind
+  run while saves.is_behind or settings.is_behind
   restart on saves.milestones
 
   await warn(words.no_room)
@@ -243,6 +243,7 @@ pub fn save() -> ignorable Bool {
 // diary has afterward.
 fn write_in_diary(occasion: Occasion) -> Bool {
   is_taken = saves.write(@visit, occasion)
+  settings.save()
   catch_up()
   is_taken
 }
