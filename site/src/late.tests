@@ -129,3 +129,35 @@ test "a setting that had no room shares the one warning, and is saved beside ano
   expect not other.is_checked("Show the odds") and other.is_visible("Unmute")
   expect not is_warned(one)
 }
+
+test "a tab that has missed another's morning and clearing adds what it kept to them" {
+  set_time_limit(120s)
+  tab = open_wood("/?wood=21")
+  with_no_room(tab, () => go_home(tab))
+  tab.store(:local, "diary", `{"visits":[{"wood":8,"verdict":"lost"}]}`, is_heard: false)
+  tab.store(:local, "slate", `{"cleared":[8]}`, is_heard: false)
+  tab.click("Hunt another wood")
+  sniff(tab, "F8")
+  tab.visit("/?wood=8")
+  expect text(tab, ".tally") == tally(0, 1, 0)
+}
+
+test "a late clearing spares a wood that another tab hunts again after the diary was lost" {
+  set_time_limit(120s)
+  one = give_up_in_new_tab(21)
+  with_no_room(one, () => clear(one))
+  one.click("Hunt another wood")
+  one.store(:local, "diary", none)
+  other = give_up_in_new_tab(21)
+  sniff(one, "F8")
+  expect text(other, ".tally") == tally(0, 1, 0)
+}
+
+test "damaged text is still put aside by the first save with room" {
+  tab = open_wood()
+  with_no_room(tab, () => sniff(tab, "F8"))
+  tab.store(:local, "diary", "scribble")
+  sniff(tab, "F8")
+  expect tab.stored(:local, "diary.unread") == "scribble"
+  expect saved_diary(tab).visit_to(7).moves.size == 2
+}
