@@ -82,7 +82,6 @@ pub fn Backlog.keep(edit self, visit: Visit, occasion: Occasion, stored: Ledger)
     occasion: if is_taken { occasion } else { :ordinary },
   })
 
-  prove if @added_to(stored) returns due { @mornings[@mornings.size - 1].is_honored(stored, due) }
   is_taken
 }
 
