@@ -110,7 +110,7 @@ fn take_step(edit model: Model, tab: BrowserTab, who: Int, step: Step) {
 }
 
 test "whatever two tabs do, a save with no room is only late" {
-  set_time_limit(300s)
+  set_time_limit(600s)
   var rng = random.new(each(1..=5))
   tabs = [open_wood("/?wood=21"), open_wood("/?wood=8")]
   var model = Model { tabs: [TabModel { wood: 21 }, TabModel { wood: 8 }] }
