@@ -1,5 +1,5 @@
-import test_tabs { becomes_true, css, open_blank_tab, wait }
-import ./player { color, dig, go_home, open_wood, pick, sniff, text }
+import test_tabs { becomes_true, css, wait }
+import ./player { color, dig, go_home, open_on_phone, open_wood, pick, sniff, text }
 
 with test_tabs
 
@@ -260,11 +260,7 @@ test "the guide gives each pig's time and rates, and keys do nothing while it's 
 }
 
 test "on a phone, the map and both moves fit on the screen, and a tap only aims" {
-  tab = open_blank_tab()
-  tab.add_touch_screen()
-  tab.resize(360, 640)
-  tab.set_frame_rate(2)
-  tab.visit("/?wood=7")
+  tab = open_on_phone(360, 640)
   button = tab.bounding_box("Dig")
   expect button.y + button.height <= 640.0 and not tab.overflows_horizontally(css("html"))
 

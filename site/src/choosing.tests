@@ -1,6 +1,6 @@
 // Page tests of the choice of a pig.
-import test_tabs { BrowserTab, css, open_blank_tab, wait }
-import ./player { open_wood, pick, saved_diary, text }
+import test_tabs { BrowserTab, css, wait }
+import ./player { open_on_phone, open_wood, pick, saved_diary, text }
 
 with test_tabs
 
@@ -81,11 +81,7 @@ test "the choice closes in another tab too, even one that had the same pig" {
 }
 
 test "on a phone, a tap chooses a pig, and a dig's length stays on the screen all morning" {
-  tab = open_blank_tab()
-  tab.add_touch_screen()
-  tab.resize(360, 640)
-  tab.set_frame_rate(2)
-  tab.visit("/?wood=7")
+  tab = open_on_phone(360, 640)
   card = tab.bounding_box("Duchess")
   expect card.y + card.height <= 640.0 and card.height >= 44.0
   tab.tap("Duchess")

@@ -1,21 +1,14 @@
-// Page tests of clearing the tally. Heading home at once is a dead heat in wood 21, and loses in
-// the other woods here.
-import json
-import test_tabs { BrowserTab, css, open_blank_tab, wait }
-import ./player { clear, dig, go_home, open_wood, pick, saved_diary, sniff, text }
-import ./rules/diary { Diary, Visit, WoodNumber }
+// Page tests of clearing the tally.
+import test_tabs { BrowserTab, css, wait }
+import ./player {
+  clear, dig, give_up, go_home, hear_a_save, is_warned, miss_a_save, open_on_phone, open_wood, pick,
+  play, saved_diary, sniff, tally, text, winning_digs,
+}
+import ./rules/diary { Visit, WoodNumber }
 
 with test_tabs
 
-const zeros = "So far you’ve won 0, drawn 0 and lost 0."
-const one_loss = "So far you’ve won 0, drawn 0 and lost 1."
-
 fn tallies(tab: BrowserTab) -> List<Text> { tab.texts(css(".tally, .pig-tally")) }
-
-fn give_up(tab: BrowserTab, address: Str) {
-  tab.visit(address)
-  go_home(tab)
-}
 
 fn is_asking_about(tab: BrowserTab, figures: Str) -> Bool {
   tab.is_visible("Clear the tally?") and text(tab, "dialog").contains(figures)
@@ -24,7 +17,7 @@ fn is_asking_about(tab: BrowserTab, figures: Str) -> Bool {
 test "the tally is cleared only by a yes, starts again from zero, and can be cleared again" {
   set_time_limit(240s)
   tab = open_wood()
-  for (square, minutes) in [("K7", 1), ("B7", 7), ("C2", 1)] { dig(tab, square, minutes) }
+  play(tab, winning_digs)
   give_up(tab, "/?wood=21")
   give_up(tab, "/?wood=8&pig=duchess")
   for presses_escape in [false, true] {
@@ -33,14 +26,14 @@ test "the tally is cleared only by a yes, starts again from zero, and can be cle
     if presses_escape { tab.press("escape") } else { tab.click("Keep it") }
     expect not tab.is_visible("Clear the tally?") and tab.stored(:local, "slate") is none
     expect tallies(tab) == [
-      "So far you’ve won 1, drawn 1 and lost 1.",
+      tally(1, 1, 1),
       "With Clover: won 1, drawn 1 and lost 0.",
       "With Duchess: won 0, drawn 0 and lost 1.",
     ]
   }
 
   clear(tab)
-  expect tallies(tab) == [zeros] and not tab.is_visible("Clear the tally")
+  expect tallies(tab) == [tally(0, 0, 0)] and not tab.is_visible("Clear the tally")
   expect text(tab, ".verdict h2") == "The Reverend takes the morning."
   tab.click("Replay")
   wait(1100ms)
@@ -48,7 +41,7 @@ test "the tally is cleared only by a yes, starts again from zero, and can be cle
 
   give_up(tab, "/?wood=4242&pig=pip")
   for _ in 0..2 {
-    expect tallies(tab) == [one_loss, "With Pip: won 0, drawn 0 and lost 1."]
+    expect tallies(tab) == [tally(0, 0, 1), "With Pip: won 0, drawn 0 and lost 1."]
     expect tab.is_visible("Clear the tally")
     tab.reload()
   }
@@ -57,9 +50,9 @@ test "the tally is cleared only by a yes, starts again from zero, and can be cle
   for key in ["tab", "enter"] { tab.press(key) }
   expect is_asking_about(tab, "won 0, drawn 0 and lost 1.") and tab.is_focused("Keep it")
   for key in ["tab", "enter"] { tab.press(key) }
-  expect tallies(tab) == [zeros] and tab.is_focused(css(".overall"))
+  expect tallies(tab) == [tally(0, 0, 0)] and tab.is_focused(css(".overall"))
   give_up(tab, "/?wood=18")
-  expect tallies(tab) == [one_loss, "With Clover: won 0, drawn 0 and lost 1."]
+  expect tallies(tab) == [tally(0, 0, 1), "With Clover: won 0, drawn 0 and lost 1."]
 }
 
 test "a diary from before there was a button keeps its figures, until they're cleared" {
@@ -71,25 +64,21 @@ test "a diary from before there was a button keeps its figures, until they're cl
     `{"visits":[{"wood":7,"pig":"clover","moves":[{"dig":[76,1]},{"dig":[67,7]},{"dig":[13,1]}],"saw_odds":true,"verdict":"won"},{"wood":8,"pig":"duchess","moves":[],"saw_odds":false,"verdict":"lost"}]}`,
   )
   give_up(tab, "/?wood=21")
-  expect text(tab, ".tally") == "So far you’ve won 1, drawn 1 and lost 1."
+  expect text(tab, ".tally") == tally(1, 1, 1)
   clear(tab)
   give_up(tab, "/?wood=4242")
-  expect text(tab, ".tally") == one_loss
+  expect text(tab, ".tally") == tally(0, 0, 1)
 }
 
 test "on a phone, the button shows without scrolling, and leaves the sound and the odds as set" {
   set_time_limit(120s)
-  tab = open_blank_tab()
-  tab.add_touch_screen()
-  tab.resize(360, 640)
-  tab.set_frame_rate(2)
-  tab.visit("/?wood=4242")
+  tab = open_on_phone(360, 640, address: "/?wood=4242")
   for label in ["Mute", "Show the odds", "Head home", "Go home"] { tab.tap(label) }
   button = tab.bounding_box("Clear the tally")
   expect button.y >= 0.0 and button.y + button.height <= 640.0 and button.height >= 44.0
   expect not tab.overflows_horizontally(css("html"))
   for label in ["Clear the tally", "Clear it"] { tab.tap(label) }
-  expect tallies(tab) == [zeros]
+  expect tallies(tab) == [tally(0, 0, 0)]
   tab.tap("Hunt another wood")
   expect tab.is_visible("Unmute") and not tab.is_checked("Show the odds")
 }
@@ -106,7 +95,7 @@ test "a clearing leaves the review as it was, and its wood finished and out of t
   expect text(tab, parts) == review and text(tab, ".transport time") == "6:45"
   tab.visit("/?wood=7&pig=duchess")
   expect text(tab, parts) == review and saved_diary(tab) == diary
-  expect tallies(tab) == [zeros] and not tab.is_visible("Clear the tally")
+  expect tallies(tab) == [tally(0, 0, 0)] and not tab.is_visible("Clear the tally")
 }
 
 test "a morning that was unfinished at the clearing counts when it ends" {
@@ -116,7 +105,7 @@ test "a morning that was unfinished at the clearing counts when it ends" {
   give_up(tab, "/?wood=21")
   clear(tab)
   give_up(tab, "/?wood=7")
-  expect text(tab, ".reason, .tally") == "You found 1 truffle, and he found 3. | {one_loss}"
+  expect text(tab, ".reason, .tally") == "You found 1 truffle, and he found 3. | {tally(0, 0, 1)}"
 }
 
 test "a clearing holds in other tabs, whether their mornings are over or under way" {
@@ -128,10 +117,10 @@ test "a clearing holds in other tabs, whether their mornings are over or under w
   hunting.click("Sniff")
   clear(one)
   wait(3s)
-  expect tallies(finished) == [zeros] and not finished.is_visible("Clear the tally")
+  expect tallies(finished) == [tally(0, 0, 0)] and not finished.is_visible("Clear the tally")
   expect hunting.count(css(".notebook b")) == 2
   go_home(hunting)
-  for tab in [one, finished, hunting] { expect text(tab, ".tally") == one_loss }
+  for tab in [one, finished, hunting] { expect text(tab, ".tally") == tally(0, 0, 1) }
 }
 
 test "the question follows a morning that ends in another tab, and goes if that tab clears" {
@@ -142,22 +131,22 @@ test "the question follows a morning that ends in another tab, and goes if that 
   go_home(other)
   expect is_asking_about(one, "won 0, drawn 1 and lost 1.")
   if each(true, false) { one.click("Clear it") } else { clear(other) }
-  for tab in [one, other] { expect tallies(tab) == [zeros] }
+  for tab in [one, other] { expect tallies(tab) == [tally(0, 0, 0)] }
   give_up(other, "/?wood=18")
-  expect text(one, ".tally") == one_loss and not one.is_visible("Clear the tally?")
+  expect text(one, ".tally") == tally(0, 0, 1) and not one.is_visible("Clear the tally?")
 }
 
 test "a tab that has fallen behind asks about the mornings that it missed, and clears them" {
   set_time_limit(120s)
   tab = open_wood()
   go_home(tab)
-  missed = Diary { visits: saved_diary(tab).visits + [Visit { wood: 21, verdict: :drawn }] }
-  tab.store(:local, "diary", json.encode(missed), is_heard: false)
+  missed = saved_diary(tab).visits + [Visit { wood: 21, verdict: :drawn }]
+  miss_a_save(tab, missed)
   tab.click("Clear the tally")
   expect is_asking_about(tab, "won 0, drawn 1 and lost 1.")
   tab.click("Clear it")
   tab.reload()
-  expect tallies(tab) == [zeros] and saved_diary(tab) == missed
+  expect tallies(tab) == [tally(0, 0, 0)] and saved_diary(tab).visits == missed
 }
 
 test "a tab that saves at the same moment as a clearing doesn't bring the old figures back" {
@@ -167,10 +156,9 @@ test "a tab that saves at the same moment as a clearing doesn't bring the old fi
   earlier = saved_diary(tab)
   give_up(tab, "/?wood=7")
   clear(tab)
-  theirs = Diary { visits: earlier.visits + [Visit { wood: 8, moves: [:sniff(82)] }] }
-  tab.store(:local, "diary", json.encode(theirs))
+  hear_a_save(tab, earlier.visits + [Visit { wood: 8, moves: [:sniff(82)] }])
   tab.reload()
-  expect tallies(tab) == [zeros] and saved_diary(tab).visit_to(7).verdict == :lost
+  expect tallies(tab) == [tally(0, 0, 0)] and saved_diary(tab).visit_to(7).verdict == :lost
 }
 
 test "a double click on the button, or a second Enter, isn't a yes" {
@@ -180,14 +168,14 @@ test "a double click on the button, or a second Enter, isn't a yes" {
   tab.double_click("Clear the tally")
   expect is_asking_about(tab, "won 0, drawn 0 and lost 1.")
   tab.press("enter")
-  expect text(tab, ".tally") == one_loss and tab.is_focused("Clear the tally")
+  expect text(tab, ".tally") == tally(0, 0, 1) and tab.is_focused("Clear the tally")
 }
 
 test "a morning that was saved as over, with no verdict, doesn't count if it's opened afterward" {
   set_time_limit(120s)
   tab = open_wood("/?wood=21")
-  old_win = Visit { wood: 7, moves: [:dig(76, 1), :dig(67, 7), :dig(13, 1)], saw_odds: true }
-  tab.store(:local, "diary", json.encode(Diary { visits: [old_win] }))
+  old_win = Visit { wood: 7, moves: winning_digs, saw_odds: true }
+  hear_a_save(tab, [old_win])
   go_home(tab)
   is_cleared = each(true, false)
   if is_cleared { clear(tab) }
@@ -195,8 +183,7 @@ test "a morning that was saved as over, with no verdict, doesn't count if it's o
   tab.click("See how he did")
   tab.reload()
   expect text(tab, ".verdict h2") == "You beat the Reverend!"
-  expect text(tab, ".tally")
-    == if is_cleared { zeros } else { "So far you’ve won 1, drawn 1 and lost 0." }
+  expect text(tab, ".tally") == if is_cleared { tally(0, 0, 0) } else { tally(1, 1, 0) }
 }
 
 test "a cleared wood that's hunted again after the diary was lost is counted" {
@@ -206,22 +193,18 @@ test "a cleared wood that's hunted again after the diary was lost is counted" {
   clear(tab)
   tab.store(:local, "diary", each(none, some("scribble")))
   give_up(tab, "/?wood=7")
-  expect text(tab, ".tally") == one_loss
+  expect text(tab, ".tally") == tally(0, 0, 1)
 }
 
 test "a tab that has missed a clearing doesn't undo it, whichever wood it goes home from" {
   set_time_limit(120s)
   wood: WoodNumber = each(7, 8)
   tab = open_wood("/?wood={wood}")
-  theirs = Diary {
-    visits: [Visit { wood: 21, verdict: :drawn }, Visit { wood: 7, verdict: :lost }],
-  }
-
-  tab.store(:local, "diary", json.encode(theirs), is_heard: false)
+  miss_a_save(tab, [Visit { wood: 21, verdict: :drawn }, Visit { wood: 7, verdict: :lost }])
   tab.store(:local, "slate", `{"cleared":[21,7]}`, is_heard: false)
   go_home(tab)
   for _ in 0..2 {
-    expect text(tab, ".tally") == if wood == 7 { zeros } else { one_loss }
+    expect text(tab, ".tally") == if wood == 7 { tally(0, 0, 0) } else { tally(0, 0, 1) }
     tab.reload()
   }
 }
@@ -236,7 +219,7 @@ test "a clearing includes the open morning, even if there was no room to save th
   expect is_asking_about(tab, "won 0, drawn 0 and lost 1.")
   tab.click("Clear it")
   tab.reload()
-  expect text(tab, ".verdict h2, .tally") == "The Reverend takes the morning. | {zeros}"
+  expect text(tab, ".verdict h2, .tally") == "The Reverend takes the morning. | {tally(0, 0, 0)}"
 }
 
 test "a clearing that there's no room for says so, and is saved with the next save" {
@@ -245,10 +228,10 @@ test "a clearing that there's no room for says so, and is saved with the next sa
   go_home(tab)
   tab.set_storage_full(true)
   clear(tab)
-  expect tallies(tab) == [zeros] and tab.screen().contains("couldn't be saved")
+  expect tallies(tab) == [tally(0, 0, 0)] and is_warned(tab)
   tab.set_storage_full(false)
   tab.click("Hunt another wood")
   sniff(tab, "F8")
   tab.visit("/?wood=21")
-  expect tallies(tab) == [zeros]
+  expect tallies(tab) == [tally(0, 0, 0)]
 }

@@ -1,6 +1,9 @@
 // Page tests of the morning's end. In wood 7, the rival's finds are at 6:46, 7:21 and 7:42.
 import test_tabs { BrowserTab, css, wait }
-import ./player { color, dig, go_home, open_saved, open_wood, pick, sniff, text }
+import ./player {
+  color, dig, give_up, go_home, hear_a_save, open_saved, open_wood, pick, play, sniff, tally, text,
+  winning_digs,
+}
 import ./rules/diary { Visit, WoodNumber }
 import ./rules/hunt { Hunt }
 import ./rules/pig { Pig }
@@ -16,13 +19,11 @@ fn baskets(tab: BrowserTab) -> List<Text> {
 
 test "finding all three ends the morning, and the sooner basket wins" {
   tab = open_wood()
-  dig(tab, "K7", 1)
-  dig(tab, "B7", 7)
-  dig(tab, "C2", 1)
+  play(tab, winning_digs)
   expect text(tab, ".ending h2") == "That’s all three!"
   tab.click("See how he did")
   expect text(tab, ".verdict h2") == "You beat the Reverend!"
-  expect text(tab, ".tally") == "So far you’ve won 1, drawn 0 and lost 0."
+  expect text(tab, ".tally") == tally(1, 0, 0)
   expect text(tab, ".reason")
     == "You each found 3 truffles. You had yours by 6:26, and he had his by 7:42."
 }
@@ -236,16 +237,16 @@ test "each map shows its own hunter's finds, as of the chosen minute" {
 
 test "a morning that was won stays won in its review, though the rival would win it now" {
   tab = open_wood()
-  tab.store(:local, "diary", `{"visits":[{"wood":7,"moves":[],"verdict":"won"}]}`)
+  hear_a_save(tab, [Visit { wood: 7, verdict: :won }])
   tab.reload()
-  expect text(tab, ".tally") == "So far you’ve won 1, drawn 0 and lost 0."
+  expect text(tab, ".tally") == tally(1, 0, 0)
   expect text(tab, ".verdict h2") == "You beat the Reverend!"
 }
 
 // The three mornings in wood 7 that win, draw and lose against today's rival.
 fn morning_that_is(verdict: Verdict) -> List<Move> {
   match verdict {
-    :won => [:dig(76, 1), :dig(67, 7), :dig(13, 1)]
+    :won => winning_digs
     :drawn => rivals_moves(7)
     :lost => [:dig(76, 1)]
   }
@@ -254,17 +255,17 @@ fn morning_that_is(verdict: Verdict) -> List<Move> {
 test "whatever the rival would do now, the headline and the tally give the saved verdict" {
   set_time_limit(180s)
   endings: List<(Verdict, Text, Text)> = [
-    (:won, "You beat the Reverend!", "won 1, drawn 0 and lost 0."),
-    (:drawn, "It’s a dead heat.", "won 0, drawn 1 and lost 0."),
-    (:lost, "The Reverend takes the morning.", "won 0, drawn 0 and lost 1."),
+    (:won, "You beat the Reverend!", tally(1, 0, 0)),
+    (:drawn, "It’s a dead heat.", tally(0, 1, 0)),
+    (:lost, "The Reverend takes the morning.", tally(0, 0, 1)),
   ]
 
   tab = open_wood()
   for today in Verdict.all {
     moves = morning_that_is(today)
-    for (verdict, headline, tally) in endings {
+    for (verdict, headline, figures) in endings {
       open_saved(tab, Visit { wood: 7, moves, saw_odds: true, verdict })
-      expect text(tab, ".verdict h2, .tally") == "{headline} | So far you’ve {tally}"
+      expect text(tab, ".verdict h2, .tally") == "{headline} | {figures}"
       expect text(tab, ".reason").contains("has changed his play") == (verdict != today)
     }
   }
@@ -298,8 +299,7 @@ test "a win over his old play in wood 18 stands, but the same digs lose today" {
     `{"visits":[{"wood":18,"moves":[{"dig":[16,10]},{"dig":[15,6]}],"saw_odds":true,"verdict":"won"}]}`,
   )
   tab.reload()
-  expect text(tab, ".verdict h2, .tally")
-    == "You beat the Reverend! | So far you’ve won 1, drawn 0 and lost 0."
+  expect text(tab, ".verdict h2, .tally") == "You beat the Reverend! | {tally(1, 0, 0)}"
   expect text(tab, ".reason")
     == "He has changed his play since. The replay and figures show how he plays now."
 }
@@ -344,7 +344,7 @@ test "each pig that has a finished morning has her own tally, and keeps her wood
   set_time_limit(240s)
   tab = open_wood()
   tab.click("Pip")
-  for (square, minutes) in [("K7", 1), ("B7", 7), ("C2", 1)] { dig(tab, square, minutes) }
+  play(tab, winning_digs)
   tab.visit("/?wood=7&pig=duchess")
   expect text(tab, ".verdict h2, .pig-name") == "You beat the Reverend! | You both hunted with Pip."
   tab.click("Copy this wood’s link")
@@ -354,13 +354,12 @@ test "each pig that has a finished morning has her own tally, and keeps her wood
   tab.visit("/")
   expect tab.is_checked("Pip")
 
-  tab.visit("/?wood=8&pig=duchess")
-  go_home(tab)
+  give_up(tab, "/?wood=8&pig=duchess")
   tab.visit("/?wood=8")
   expect text(tab, ".pig-name, .tally, .pig-tally")
     == [
       "You both hunted with Duchess.",
-      "So far you’ve won 1, drawn 0 and lost 1.",
+      tally(1, 0, 1),
       "With Pip: won 1, drawn 0 and lost 0.",
       "With Duchess: won 0, drawn 0 and lost 1.",
     ].join(" | ")

@@ -1,14 +1,12 @@
-// Page tests of saves that had no room. Heading home at once is a dead heat in wood 21, and loses
-// in woods 7 and 8.
+// Page tests of saves that had no room.
 import test_tabs { BrowserTab }
-import ./player { clear, dig, go_home, is_warned, open_wood, saved_diary, sniff, text }
+import ./player {
+  clear, dig, give_up, go_home, is_warned, miss_a_save, new_tab, open_wood, play, saved_diary,
+  sniff, tally, text, winning_digs,
+}
 import ./rules/diary { Visit }
 
 with test_tabs
-
-fn tally(won: Int, drawn: Int, lost: Int) -> Text {
-  "So far you’ve won {won}, drawn {drawn} and lost {lost}."
-}
 
 fn with_no_room(tab: BrowserTab, steps: fn()) {
   tab.set_storage_full(true)
@@ -16,32 +14,21 @@ fn with_no_room(tab: BrowserTab, steps: fn()) {
   tab.set_storage_full(false)
 }
 
-fn give_up_in_new_tab(wood: Int) -> BrowserTab {
-  tab = open_wood("/?wood={wood}")
-  go_home(tab)
-  tab
-}
-
-fn win_after_the_first_dig(tab: BrowserTab) {
-  dig(tab, "B7", 7)
-  dig(tab, "C2", 1)
-}
-
 test "a morning that once had no room is saved beside another tab's" {
   set_time_limit(180s)
   one = open_wood()
   with_no_room(one, () => dig(one, "K7", 1))
-  other = give_up_in_new_tab(8)
+  other = give_up(new_tab(), "/?wood=8")
   closes_other = each(false, true)
   if closes_other { other.close() }
-  win_after_the_first_dig(one)
+  play(one, winning_digs[1..])
   one.click("See how he did")
   expect text(one, ".tally") == tally(1, 0, 1) and not is_warned(one)
   expect closes_other or text(other, ".tally") == tally(1, 0, 1)
 
   one.visit("/?wood=7")
   expect text(one, ".verdict h2") == "You beat the Reverend!"
-  expect saved_diary(one).visit_to(7).moves == [:dig(76, 1), :dig(67, 7), :dig(13, 1)]
+  expect saved_diary(one).visit_to(7).moves == winning_digs
 }
 
 test "a dismissed warning comes back when a morning ends with no room, and not before" {
@@ -76,7 +63,7 @@ test "a clearing by a tab that had no room for its morning brings none back" {
   set_time_limit(180s)
   one = open_wood("/?wood=21")
   with_no_room(one, () => go_home(one))
-  other = give_up_in_new_tab(8)
+  other = give_up(new_tab(), "/?wood=8")
   clear(other)
   expect text(one, ".tally") == tally(0, 1, 0)
   clear(one)
@@ -92,9 +79,9 @@ test "a clearing by a tab that had no room for its morning brings none back" {
 
 test "a tab that had no room for its clearing follows another tab's" {
   set_time_limit(120s)
-  one = give_up_in_new_tab(21)
+  one = give_up(new_tab(), "/?wood=21")
   with_no_room(one, () => clear(one))
-  other = give_up_in_new_tab(8)
+  other = give_up(new_tab(), "/?wood=8")
   clear(other)
   for tab in [one, other] { expect text(tab, ".tally") == tally(0, 0, 0) }
 
@@ -106,9 +93,9 @@ test "a tab that had no room for its clearing follows another tab's" {
 
 test "a late clearing doesn't take a morning that ended after it" {
   set_time_limit(120s)
-  one = give_up_in_new_tab(21)
+  one = give_up(new_tab(), "/?wood=21")
   with_no_room(one, () => clear(one))
-  other = give_up_in_new_tab(8)
+  other = give_up(new_tab(), "/?wood=8")
   one.click("Hunt another wood")
   sniff(one, "F8")
   expect text(other, ".tally") == tally(0, 0, 1)
@@ -134,7 +121,7 @@ test "a tab that has missed another's morning and clearing adds what it kept to 
   set_time_limit(120s)
   tab = open_wood("/?wood=21")
   with_no_room(tab, () => go_home(tab))
-  tab.store(:local, "diary", `{"visits":[{"wood":8,"verdict":"lost"}]}`, is_heard: false)
+  miss_a_save(tab, [Visit { wood: 8, verdict: :lost }])
   tab.store(:local, "slate", `{"cleared":[8]}`, is_heard: false)
   tab.click("Hunt another wood")
   sniff(tab, "F8")
@@ -144,11 +131,11 @@ test "a tab that has missed another's morning and clearing adds what it kept to 
 
 test "a late clearing spares a wood that another tab hunts again after the diary was lost" {
   set_time_limit(120s)
-  one = give_up_in_new_tab(21)
+  one = give_up(new_tab(), "/?wood=21")
   with_no_room(one, () => clear(one))
   one.click("Hunt another wood")
   one.store(:local, "diary", none)
-  other = give_up_in_new_tab(21)
+  other = give_up(new_tab(), "/?wood=21")
   sniff(one, "F8")
   expect text(other, ".tally") == tally(0, 1, 0)
 }

@@ -1,8 +1,9 @@
 // Page tests of which pig a link, a reload or another tab gives.
-import json
-import test_tabs { BrowserTab, css, wait }
-import ./player { dig, go_home, open_wood, pick, saved_diary, sniff, text }
-import ./rules/diary { Diary, Visit }
+import test_tabs { BrowserTab, wait }
+import ./player {
+  dig, go_home, hear_a_save, miss_a_save, open_wood, pick, saved_diary, sniff, text,
+}
+import ./rules/diary { Visit }
 
 with test_tabs
 
@@ -123,7 +124,7 @@ test "a new wood keeps the pig, and with no wood it's the named one or the last 
     Visit { wood: 8, pig: :duchess, verdict: :lost },
     Visit { wood: 7, pig: :pip, verdict: :lost },
   ]
-  tab.store(:local, "diary", json.encode(Diary { visits: finished }), is_heard: false)
+  miss_a_save(tab, finished)
   for (link, shown) in [
     ("", pip),
     ("wood=0", pip),
@@ -160,16 +161,16 @@ test "of two tabs that start a wood together, the first settles the pig" {
 
 test "a tab that has missed the start of a morning can't go home with another pig" {
   tab = open_wood("/?wood=7&pig=duchess")
-  begun = Diary { visits: [Visit { wood: 7, pig: :pip }] }
-  tab.store(:local, "diary", json.encode(begun), is_heard: false)
+  begun = Visit { wood: 7, pig: :pip }
+  miss_a_save(tab, [begun])
   go_home(tab)
-  expect pig_shown(tab) == pip and saved_diary(tab) == begun
+  expect pig_shown(tab) == pip and saved_diary(tab).visits == [begun]
 }
 
 test "the pig is saved again if another wood's save overwrites her as she sets off" {
   tab = open_wood("/?wood=7&pig=pip")
   tab.click("Sniff")
-  tab.store(:local, "diary", `{"visits":[{"wood":8,"moves":[{"sniff":82}]}]}`)
+  hear_a_save(tab, [Visit { wood: 8, moves: [:sniff(82)] }])
   expect saved_diary(tab).find(7) == Visit { wood: 7, pig: :pip }
   wait(2s)
   expect text(tab, ".clock b") == "6:02"

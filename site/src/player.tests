@@ -1,21 +1,49 @@
 // Steps and questions that the page tests share. They play wood 7, in which the wind goes from west
 // to north to south-east. Its truffles are at K7, 5 cm down in loam, at B7, 19 cm down in clay, and
-// at C2, 6 cm down in loam.
+// at C2, 6 cm down in loam. Heading home at once is a dead heat in wood 21, and loses in woods 7,
+// 8, 18 and 4242.
 import json
 import test_tabs { BrowserTab, TestColor, css, open_blank_tab, wait }
 import ./rules/diary { Diary, Visit }
+import ./rules/grid
+import ./rules/situation { Move }
+
+// These find the truffles at K7, B7 and C2 by 6:26, which beats the rival.
+pub const winning_digs: List<Move> = [:dig(76, 1), :dig(67, 7), :dig(13, 1)]
+
+pub fn new_tab(width: Int = 1366, height: Int = 768) -> BrowserTab {
+  tab = open_blank_tab()
+  tab.resize(width, height)
+  tab.set_frame_rate(2)
+  tab
+}
 
 pub fn open_wood(address: Str = "/?wood=7") -> BrowserTab {
-  tab = open_blank_tab()
-  tab.resize(1366, 768)
-  tab.set_frame_rate(2)
+  tab = new_tab()
   tab.visit(address)
   tab
 }
 
+pub fn open_on_phone(width: Int, height: Int, address: Str = "/?wood=7") -> BrowserTab {
+  tab = new_tab(width: width, height: height)
+  tab.add_touch_screen()
+  tab.visit(address)
+  tab
+}
+
+// Replaces the diary as another tab would, and this one hears of it.
+pub fn hear_a_save(tab: BrowserTab, visits: [Visit]) {
+  tab.store(:local, "diary", json.encode(Diary { visits }))
+}
+
+// Replaces the diary without this tab hearing of it, as when it has been frozen.
+pub fn miss_a_save(tab: BrowserTab, visits: [Visit]) {
+  tab.store(:local, "diary", json.encode(Diary { visits }), is_heard: false)
+}
+
 // Opens a morning from a diary that has no other.
 pub fn open_saved(tab: BrowserTab, visit: Visit) {
-  tab.store(:local, "diary", json.encode(Diary { visits: [visit] }), is_heard: false)
+  miss_a_save(tab, [visit])
   tab.visit("/?wood={visit.wood}")
 }
 
@@ -67,11 +95,31 @@ pub fn dig(tab: BrowserTab, square: Str, minutes: Int) {
   wait(2s)
 }
 
+pub fn play(tab: BrowserTab, moves: [Move]) {
+  for move in moves {
+    match move {
+      :sniff(square) => sniff(tab, grid.name(square))
+      :dig(square, minutes) => dig(tab, grid.name(square), minutes)
+    }
+  }
+}
+
 pub fn text(tab: BrowserTab, selector: Str) -> Text { tab.texts(css(selector)).join(" | ") }
 
 pub fn go_home(tab: BrowserTab) {
   tab.click("Head home")
   tab.click("Go home")
+}
+
+// Opens an address, and heads home from there at once.
+pub fn give_up(tab: BrowserTab, address: Str) -> ignorable BrowserTab {
+  tab.visit(address)
+  go_home(tab)
+  tab
+}
+
+pub fn tally(won: Int, drawn: Int, lost: Int) -> Text {
+  "So far you’ve won {won}, drawn {drawn} and lost {lost}."
 }
 
 pub fn clear(tab: BrowserTab) {

@@ -1,9 +1,10 @@
 // Page tests of reloads, links and other tabs.
-import json
 import test_tabs { BrowserTab, css, wait }
-import ./player { dig, go_home, open_saved, open_wood, pick, saved_diary, sniff, text }
+import ./player {
+  dig, give_up, go_home, hear_a_save, miss_a_save, open_saved, open_wood, pick, play, saved_diary,
+  sniff, tally, text, winning_digs,
+}
 import ./rules/diary { Diary, Visit }
-import ./rules/grid
 import ./rules/review { Verdict }
 import ./rules/situation { Move }
 
@@ -77,7 +78,7 @@ test "a finished wood stays finished, is counted once, and can be sent to a frie
   dig(tab, "K7", 1)
   go_home(tab)
   tab.reload()
-  expect text(tab, ".tally") == "So far you’ve won 0, drawn 0 and lost 1."
+  expect text(tab, ".tally") == tally(0, 0, 1)
   tab.click("Copy this wood’s link")
   expect (tab.copied() else "").ends_with("/?wood=7")
   tab.click("Hunt another wood")
@@ -87,46 +88,38 @@ test "a finished wood stays finished, is counted once, and can be sent to a frie
 test "a morning that's over is counted, even if the player leaves for a new wood at once" {
   set_time_limit(120s)
   tab = open_wood()
-  dig(tab, "K7", 1)
-  dig(tab, "B7", 7)
-  dig(tab, "C2", 1)
+  play(tab, winning_digs)
   tab.click("New wood")
   expect text(tab, ".clock b") == "6:00"
-  tab.visit("/?wood=21")
-  go_home(tab)
-  expect text(tab, ".tally") == "So far you’ve won 1, drawn 1 and lost 0."
+  give_up(tab, "/?wood=21")
+  expect text(tab, ".tally") == tally(1, 1, 0)
 }
 
 test "a morning that's over is counted once, even if the player opens another address at once" {
   set_time_limit(120s)
   tab = open_wood()
-  dig(tab, "K7", 1)
-  dig(tab, "B7", 7)
   is_over = each(true, false)
-  if is_over { dig(tab, "C2", 1) }
-  tab.visit("/?wood=8")
-  go_home(tab)
-  expect text(tab, ".tally")
-    == "So far you’ve won {if is_over { 1 } else { 0 }}, drawn 0 and lost 1."
+  play(tab, winning_digs[..if is_over { 3 } else { 2 }])
+  give_up(tab, "/?wood=8")
+  expect text(tab, ".tally") == tally(if is_over { 1 } else { 0 }, 0, 1)
   if is_over {
     tab.visit("/?wood=7")
-    expect text(tab, ".tally") == "So far you’ve won 1, drawn 0 and lost 1."
+    expect text(tab, ".tally") == tally(1, 0, 1)
   }
 }
 
 test "however a morning stands, leaving it counts it just if it's over, and with its own verdict" {
   set_time_limit(180s)
-  two_finds: List<Move> = [:dig(76, 1), :dig(67, 7)]
   mornings: List<(List<Move>, Verdict?)> = [
-    (two_finds, none),
-    (two_finds + [:dig(13, 1)], :won),
+    (winning_digs[..2], none),
+    (winning_digs, :won),
     (List.filled(39, Move.sniff(82)), none),
     (List.filled(40, Move.sniff(82)), :lost),
   ]
 
   tab = open_wood()
   for (moves, verdict) in mornings {
-    tab.store(:local, "diary", json.encode(Diary { visits: [Visit { wood: 7, moves }] }))
+    hear_a_save(tab, [Visit { wood: 7, moves }])
     tab.visit("/?wood=7")
     tab.click("New wood")
     if verdict is none { tab.click("Leave") }
@@ -141,7 +134,7 @@ type Ending = full_basket | no_time | too_little_time
 
 fn finished_visit(ending: Ending) -> Visit {
   (moves, verdict): (List<Move>, Verdict) = match ending {
-    :full_basket => ([:dig(76, 1), :dig(67, 7), :dig(13, 1)], :won)
+    :full_basket => (winning_digs, :won)
     :no_time => (List.filled(40, Move.sniff(82)), :lost)
     :too_little_time => (List.filled(38, Move.sniff(82)) + [Move.sniff(81)], :lost)
   }
@@ -153,12 +146,7 @@ fn before_the_last_move(visit: Visit) -> Visit {
   Visit { ..visit, moves: visit.moves[..visit.moves.size - 1], verdict: none }
 }
 
-fn make_last_move(tab: BrowserTab, visit: Visit) {
-  match visit.moves.last() else panic("the morning has no moves") {
-    :sniff(square) => sniff(tab, grid.name(square))
-    :dig(square, minutes) => dig(tab, grid.name(square), minutes)
-  }
-}
+fn make_last_move(tab: BrowserTab, visit: Visit) { play(tab, visit.moves[visit.moves.size - 1..]) }
 
 test "however a morning ends, it's counted before anything is pressed, and not again after" {
   set_time_limit(180s)
@@ -179,7 +167,7 @@ test "a tab that's closed on a finished morning leaves it counted" {
   open_saved(tab, before_the_last_move(visit))
   make_last_move(tab, visit)
   tab.close()
-  expect text(open_wood(), ".tally") == "So far you’ve won 1, drawn 0 and lost 0."
+  expect text(open_wood(), ".tally") == tally(1, 0, 0)
 }
 
 test "a morning that ends while storage is full is counted at the next press, if there's room" {
@@ -205,7 +193,7 @@ test "a morning that was saved as over, but with no verdict, is counted once it'
 test "a morning that's over is counted when a tab of the older page saves it with no verdict" {
   visit = finished_visit(:full_basket)
   tab = open_wood()
-  tab.store(:local, "diary", json.encode(Diary { visits: [Visit { ..visit, verdict: none }] }))
+  hear_a_save(tab, [Visit { ..visit, verdict: none }])
   expect saved_diary(tab).visits == [visit] and tab.is_visible("See how he did")
 }
 
@@ -221,7 +209,7 @@ test "two tabs that finish a morning together count it once, and each offers the
   expect saved_diary(one).visits == [visit]
   for tab in [one, other] {
     tab.click("See how he did")
-    expect text(tab, ".tally") == "So far you’ve won 1, drawn 0 and lost 0."
+    expect text(tab, ".tally") == tally(1, 0, 0)
   }
 }
 
@@ -254,25 +242,20 @@ test "two tabs in one wood share its morning, even if both move at once" {
   }
 }
 
-// Saves what another tab did in wood 7, without this one hearing of it, as when it has been frozen.
-fn miss_a_save(tab: BrowserTab, take visit: Visit) {
-  tab.store(:local, "diary", json.encode(Diary { visits: [visit] }), is_heard: false)
-}
-
 test "a tab that has fallen behind can't reopen a finished morning, or change its verdict" {
   set_time_limit(120s)
   tab = open_wood()
-  miss_a_save(tab, Visit { wood: 7, moves: [:dig(76, 1)], saw_odds: true, verdict: :lost })
+  miss_a_save(tab, [Visit { wood: 7, moves: [:dig(76, 1)], saw_odds: true, verdict: :lost }])
   if each(false, true) { go_home(tab) } else { sniff(tab, "F8") }
   if each(false, true) { tab.reload() }
   expect text(tab, ".reason") == "You found 1 truffle, and he found 3."
-  expect text(tab, ".tally") == "So far you’ve won 0, drawn 0 and lost 1."
+  expect text(tab, ".tally") == tally(0, 0, 1)
 }
 
 test "a tab that has fallen behind can't take back the minutes that another has spent" {
   set_time_limit(120s)
   tab = open_wood()
-  miss_a_save(tab, Visit { wood: 7, moves: [:dig(76, 1)], saw_odds: true })
+  miss_a_save(tab, [Visit { wood: 7, moves: [:dig(76, 1)], saw_odds: true }])
   sniff(tab, "F8")
   if each(false, true) { tab.reload() }
   expect text(tab, ".clock b, .notebook b") == "6:06 | Truffle!"
@@ -290,19 +273,19 @@ fn open_blind_morning() -> BrowserTab {
 
 test "a tab that has fallen behind can't erase another's look at the odds" {
   tab = open_blind_morning()
-  miss_a_save(tab, Visit { wood: 7, moves: [:dig(76, 1)], saw_odds: true })
+  miss_a_save(tab, [Visit { wood: 7, moves: [:dig(76, 1)], saw_odds: true }])
   go_home(tab)
-  expect text(tab, ".tally") == "So far you’ve won 0, drawn 0 and lost 1."
+  expect text(tab, ".tally") == tally(0, 0, 1)
 }
 
 test "a look at the odds counts in a tab that has fallen behind" {
   tab = open_blind_morning()
-  miss_a_save(tab, Visit { wood: 7, moves: [:dig(76, 1), :sniff(76)] })
+  miss_a_save(tab, [Visit { wood: 7, moves: [:dig(76, 1), :sniff(76)] }])
   tab.click("Show the odds")
   sniff(tab, "K7")
   expect text(tab, ".clock b") == "6:12" and tab.count(css(".bets")) == 1
   go_home(tab)
-  expect text(tab, ".tally") == "So far you’ve won 0, drawn 0 and lost 1."
+  expect text(tab, ".tally") == tally(0, 0, 1)
 }
 
 test "a tab in another wood is left alone" {
@@ -321,14 +304,13 @@ test "a finished wood stays finished when a tab in another wood saves at the sam
   go_home(tab)
 
   // The other tab read the diary just before this one went home, and wrote it just after.
-  tab.store(
-    :local,
-    "diary",
-    `{"visits":[{"wood":7,"moves":[{"dig":[76,1]}]},{"wood":8,"moves":[{"sniff":82}]}]}`,
-  )
+  hear_a_save(tab, [
+    Visit { wood: 7, moves: [:dig(76, 1)] },
+    Visit { wood: 8, moves: [:sniff(82)] },
+  ])
   expect text(tab, ".reason") == "You found 1 truffle, and he found 3."
   tab.reload()
-  expect text(tab, ".tally") == "So far you’ve won 0, drawn 0 and lost 1."
+  expect text(tab, ".tally") == tally(0, 0, 1)
   tab.visit("/?wood=8")
   expect text(tab, ".clock b") == "6:03"
 }
@@ -348,8 +330,7 @@ test "at every point of a morning, no older diary takes any of it from the page 
 
     (screen, morning) = (tab.screen(), saved_diary(tab).visit_to(7))
     for stale in older {
-      theirs = Diary { visits: stale.visits.filter(visit => visit.wood == 7) + [elsewhere] }
-      tab.store(:local, "diary", json.encode(theirs))
+      hear_a_save(tab, stale.visits.filter(visit => visit.wood == 7) + [elsewhere])
       expect saved_diary(tab).visit_to(7) == morning and saved_diary(tab).visit_to(8) == elsewhere
       expect tab.screen() == screen
     }

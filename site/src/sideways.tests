@@ -1,19 +1,10 @@
 // Page tests of a phone that's on its side.
-import test_tabs { BrowserTab, becomes_true, css, open_blank_tab, wait }
-import ./player { open_saved, text }
+import test_tabs { BrowserTab, becomes_true, css, wait }
+import ./player { open_on_phone, open_saved, text, winning_digs }
 import ./rules/diary { Visit }
 import ./rules/situation { Move }
 
 with test_tabs
-
-fn open_on_phone(width: Int, height: Int) -> BrowserTab {
-  tab = open_blank_tab()
-  tab.add_touch_screen()
-  tab.resize(width, height)
-  tab.set_frame_rate(2)
-  tab.visit("/?wood=7")
-  tab
-}
 
 fn expect_in_view(tab: BrowserTab, width: Int, height: Int, targets: [Text]) {
   boxes = targets.map(target => tab.bounding_box(target))
@@ -87,7 +78,7 @@ test "on any phone's side, all that's needed next is in view, however the mornin
     }
   }
 
-  open_saved(tab, Visit { wood: 7, moves: [:dig(76, 1), :dig(67, 7), :dig(13, 1)] })
+  open_saved(tab, Visit { wood: 7, moves: winning_digs })
   for (width, height) in screens {
     tab.resize(width, height)
     expect_in_view(tab, width, height, [css(".map"), css(".clock"), "See how he did"])

@@ -1,5 +1,6 @@
 import test_tabs { wait }
-import ./player { dig, open_wood, pick, sniff, text }
+import ./player { dig, miss_a_save, open_wood, pick, sniff, text }
+import ./rules/diary { Visit }
 
 type FakeSpeaker { heard: List<Outcome> = [] }
 
@@ -21,24 +22,22 @@ test "each move's outcome is heard once, unless the page is muted" {
 
 test "a move that's dropped isn't heard" {
   tab = open_wood()
-  tab.store(:local, "diary", `{"visits":[{"wood":7,"moves":[{"sniff":82}]}]}`, is_heard: false)
+  miss_a_save(tab, [Visit { wood: 7, moves: [:sniff(82)] }])
   dig(tab, "K7", 1)
   expect text(tab, ".notebook span") == "Sniff at F8"
   expect Speaker.heard.is_empty()
 }
 
-// The second of these diaries is what's left if two tabs fix different pigs at one instant.
+// The second of these visits is what's left if two tabs fix different pigs at one instant.
 test "a move that's overtaken while she's on her way isn't heard" {
   set_time_limit(120s)
-  (theirs, clock) = each(
-    (`{"visits":[{"wood":7,"moves":[{"sniff":82}]}]}`, "6:03"),
-    (`{"visits":[{"wood":7,"pig":"pip"}]}`, "6:00"),
-  )
+  (theirs, clock) =
+    each((Visit { wood: 7, moves: [:sniff(82)] }, "6:03"), (Visit { wood: 7, pig: :pip }, "6:00"))
 
   tab = open_wood()
   pick(tab, "K7")
   tab.click("Dig")
-  tab.store(:local, "diary", theirs, is_heard: false)
+  miss_a_save(tab, [theirs])
   wait(3s)
   expect text(tab, ".clock b") == clock and Speaker.heard.is_empty()
 }

@@ -27,7 +27,6 @@ test "of two equal bets, he takes the softer soil" {
 }
 
 // He stands on a fair bet in stony soil, which is worth only a few minutes of digging at a time.
-// matter.
 test "with any pig, he lengthens a dig that would leave under 3 minutes, and no other" {
   var now = Situation { ..plain_situation(), pig: each(Pig.all), pig_at: at("B8") }
   var spare_minutes = Set<Int>()
