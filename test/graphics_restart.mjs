@@ -60,7 +60,8 @@ async function send(method, params = {}, sessionId) {
 
 async function inPage(code, ...values) {
   const expression = `(${code})(...${JSON.stringify(values)})`;
-  const reply = await send("Runtime.evaluate", { expression, returnByValue: true }, sessionId);
+  const options = { expression, returnByValue: true, awaitPromise: true };
+  const reply = await send("Runtime.evaluate", options, sessionId);
   assert.ifError(reply.exceptionDetails);
   return reply.result.value;
 }
@@ -124,6 +125,20 @@ async function restartGraphics() {
   assert.equal(await text("main"), words);
 }
 
+// A map and its backdrop can come back a frame apart, and the ground is then painted a second time.
+// That's up to Chromium, so this sends the later event itself.
+async function restoreMapsLate() {
+  const changedMaps = await inPage(async () => {
+    const maps = [...document.querySelectorAll(".map")];
+    const before = maps.map(map => map.toDataURL());
+    for (const map of maps) map.dispatchEvent(new Event("contextrestored"));
+    for (let frame = 0; frame < 10; frame++) await new Promise(requestAnimationFrame);
+    return maps.filter((map, at) => map.toDataURL() !== before[at]).length;
+  });
+
+  assert.equal(changedMaps, 0, "painting the ground again changed a map");
+}
+
 async function expectWood(mapCount) {
   const [oakAtJ2, clayAtI4] = [[790 / 940, 132 / 700], [710 / 940, 280 / 700]];
   const maps = await colors(".map", [oakAtJ2, clayAtI4]);
@@ -158,6 +173,7 @@ async function play() {
   await eventually(() => expectWood(2));
   await restartGraphics();
   await expectWood(2);
+  await restoreMapsLate();
 }
 
 try {

@@ -19,6 +19,9 @@ pub table soil_color(soil: Soil) -> Literal {
 const hedge_color = "#16211a"
 
 pub fn paint(pen: Pen, wood: Wood) {
+  // An earlier painting would show faintly through the seams between the soils.
+  pen.clear_rect(0, 0, map_width, map_height)
+
   // The scatter is only for show, and a fixed seed keeps it still when the window is resized.
   var rng = random.new(1)
   for soil in Soil.all {
