@@ -1,5 +1,6 @@
+// Page tests of a morning's hunt: aiming, the moves, and what they show.
 import test_tabs { becomes_true, css, wait }
-import ./player { color, dig, go_home, open_on_phone, open_wood, pick, sniff, text }
+import ./player { color, dig, open_wood, pick, sniff, text }
 
 with test_tabs
 
@@ -257,19 +258,6 @@ test "the guide gives each pig's time and rates, and keys do nothing while it's 
   wait(2s)
   tab.click("Back to the wood")
   expect text(tab, ".clock b") == "6:00"
-}
-
-test "on a phone, the map and both moves fit on the screen, and a tap only aims" {
-  tab = open_on_phone(360, 640)
-  button = tab.bounding_box("Dig")
-  expect button.y + button.height <= 640.0 and not tab.overflows_horizontally(css("html"))
-
-  tab.finger_down(css(".map"), 25.0, 25.0)
-  tab.finger_up()
-  wait(2s)
-  expect text(tab, ".clock b, .square-name") == "6:00 | A1"
-  go_home(tab)
-  expect not tab.overflows_horizontally(css("html"))
 }
 
 test "no run of clicks and reloads breaks the page" {

@@ -1,6 +1,6 @@
 // Page tests of the choice of a pig.
 import test_tabs { BrowserTab, css, wait }
-import ./player { open_on_phone, open_wood, pick, saved_diary, text }
+import ./player { open_wood, pick, saved_diary, text }
 
 with test_tabs
 
@@ -78,16 +78,4 @@ test "the choice closes in another tab too, even one that had the same pig" {
   expect can_choose(other)
   one.click("Sniff")
   expect not can_choose(other)
-}
-
-test "on a phone, a tap chooses a pig, and a dig's length stays on the screen all morning" {
-  tab = open_on_phone(360, 640)
-  card = tab.bounding_box("Duchess")
-  expect card.y + card.height <= 640.0 and card.height >= 44.0
-  tab.tap("Duchess")
-  tab.tap("Sniff")
-  wait(2s)
-  expect text(tab, ".clock b, .taken b") == "6:05 | Duchess"
-  slider = tab.bounding_box("Minutes of digging")
-  expect slider.y + slider.height <= 640.0 and not tab.overflows_horizontally(css("html"))
 }

@@ -1,7 +1,7 @@
 // Page tests of the morning's end. In wood 7, the rival's finds are at 6:46, 7:21 and 7:42.
 import test_tabs { BrowserTab, css, wait }
 import ./player {
-  color, dig, give_up, go_home, hear_a_save, open_saved, open_wood, pick, play, sniff, tally, text,
+  color, dig, go_home, hear_a_save, open_saved, open_wood, pick, play, sniff, tally, text,
   winning_digs,
 }
 import ./rules/diary { Visit, WoodNumber }
@@ -338,46 +338,4 @@ test "Pip can sniff at 7:58, when it's too late to dig, and the review lists all
   expect text(tab, ".clock b, .ending h2") == "8:00 | The morning is over."
   tab.click("See how he did")
   expect tab.count(css(".rating")) == 60 and column(tab, 1).ends_with("7:56 | 7:58")
-}
-
-test "each pig that has a finished morning has her own tally, and keeps her wood" {
-  set_time_limit(240s)
-  tab = open_wood()
-  tab.click("Pip")
-  play(tab, winning_digs)
-  tab.visit("/?wood=7&pig=duchess")
-  expect text(tab, ".verdict h2, .pig-name") == "You beat the Reverend! | You both hunted with Pip."
-  tab.click("Copy this wood’s link")
-  expect (tab.copied() else "").ends_with("/?wood=7&pig=pip")
-  tab.click("Hunt another wood")
-  expect tab.is_checked("Pip")
-  tab.visit("/")
-  expect tab.is_checked("Pip")
-
-  give_up(tab, "/?wood=8&pig=duchess")
-  tab.visit("/?wood=8")
-  expect text(tab, ".pig-name, .tally, .pig-tally")
-    == [
-      "You both hunted with Duchess.",
-      tally(1, 0, 1),
-      "With Pip: won 1, drawn 0 and lost 0.",
-      "With Duchess: won 0, drawn 0 and lost 1.",
-    ].join(" | ")
-}
-
-test "mornings that were saved before there was a choice are Clover's" {
-  set_time_limit(120s)
-  tab = open_wood()
-  tab.store(
-    :local,
-    "diary",
-    `{"visits":[{"wood":18,"moves":[{"dig":[16,10]},{"dig":[15,6]}],"saw_odds":true,"verdict":"won"},{"wood":4242,"moves":[{"sniff":60}],"saw_odds":true}]}`,
-  )
-  tab.visit("/?wood=4242&pig=pip")
-  expect text(tab, ".clock b, .report h2, .taken b") == "6:04 | She’s curious at F6. | Clover"
-  expect tab.is_visible("You took Clover here, and a wood keeps its pig.")
-  expect tab.address().ends_with("?wood=4242")
-  tab.visit("/?wood=18")
-  expect text(tab, ".verdict h2, .pig-tally")
-    == "You beat the Reverend! | With Clover: won 1, drawn 0 and lost 0."
 }

@@ -1,4 +1,4 @@
-// Page tests of which pig a link, a reload or another tab gives.
+// Page tests of which wood and pig a link, a reload or another tab gives, and of the notices.
 import test_tabs { BrowserTab, wait }
 import ./player {
   dig, go_home, hear_a_save, miss_a_save, open_wood, pick, saved_diary, sniff, text,
@@ -8,6 +8,10 @@ import ./rules/diary { Visit }
 with test_tabs
 
 const no_such_pig = "There’s no such pig. The pigs are Clover, Pip and Duchess."
+
+fn no_such_wood(opened: Int) -> Text {
+  "There’s no such wood. Woods run from 1 to 99,999, and this is wood {opened}."
+}
 
 fn took(name: Str) -> Text { "You took {name} here, and a wood keeps its pig." }
 
@@ -27,6 +31,38 @@ fn notices(tab: BrowserTab) -> List<Text> {
   screen = tab.screen()
   known: List<Text> = ["no such wood", "no such pig", "took Clover", "took Pip", "took Duchess"]
   known.filter(notice => screen.contains(notice))
+}
+
+test "a link to wood 100000 says that there's no such wood, and which one has opened" {
+  tab = open_wood("/?wood=100000")
+  expect text(tab, ".wood-number") == "Wood 25801"
+  expect tab.is_visible(no_such_wood(25801))
+}
+
+test "a link either opens the wood that it names, or says which has opened instead" {
+  set_time_limit(180s)
+  tab = open_wood()
+  sniff(tab, "K7")
+  for name in ["0", "100000", "-7", "abc", "7x", "7.5", "", "99999999999999999999"] {
+    tab.visit("/?wood={name}")
+    expect text(tab, ".wood-number") == "Wood 7" and tab.is_visible(no_such_wood(7))
+  }
+
+  for (address, wood) in [("/", 7), ("/?from=ann", 7), ("/?wood=1", 1), ("/?wood=99999", 99999)] {
+    tab.visit(address)
+    expect text(tab, ".wood-number") == "Wood {wood}" and not tab.screen().contains("no such wood")
+  }
+}
+
+test "the notice of a bad link shows over a review too, and stays until its wood is left" {
+  set_time_limit(120s)
+  tab = open_wood("/?wood=abc")
+  wait(30s)
+  go_home(tab)
+  expect tab.is_visible(no_such_wood(25801))
+  tab.click("Hunt another wood")
+  wait(1s)
+  expect not tab.screen().contains("no such wood")
 }
 
 test "the clock, her reactions and the odds follow the link's pig, and survive a reload" {

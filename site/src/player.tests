@@ -10,6 +10,8 @@ import ./rules/situation { Move }
 
 // These find the truffles at K7, B7 and C2 by 6:26, which beats the rival.
 pub const winning_digs: List<Move> = [:dig(76, 1), :dig(67, 7), :dig(13, 1)]
+pub const almost_won = Visit { wood: 7, moves: winning_digs[..2], saw_odds: true }
+pub const won_morning = Visit { wood: 7, moves: winning_digs, saw_odds: true, verdict: :won }
 
 pub fn new_tab(width: Int = 1366, height: Int = 768) -> BrowserTab {
   tab = open_blank_tab()
@@ -120,6 +122,13 @@ pub fn give_up(tab: BrowserTab, address: Str) -> ignorable BrowserTab {
 
 pub fn tally(won: Int, drawn: Int, lost: Int) -> Text {
   "So far you’ve won {won}, drawn {drawn} and lost {lost}."
+}
+
+// The overall tally, and then each pig's.
+pub fn tallies(tab: BrowserTab) -> List<Text> { tab.texts(css(".tally, .pig-tally")) }
+
+pub fn is_asking_about(tab: BrowserTab, figures: Str) -> Bool {
+  tab.is_visible("Clear the tally?") and text(tab, "dialog").contains(figures)
 }
 
 pub fn clear(tab: BrowserTab) {

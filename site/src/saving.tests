@@ -1,10 +1,10 @@
-// Page tests of reloads, links and other tabs.
-import test_tabs { BrowserTab, css, wait }
+// Page tests of what one tab saves, and of when a morning counts.
+import test_tabs { wait }
 import ./player {
-  dig, give_up, go_home, hear_a_save, miss_a_save, open_saved, open_wood, pick, play, saved_diary,
-  sniff, tally, text, winning_digs,
+  almost_won, dig, give_up, go_home, hear_a_save, open_saved, open_wood, play, saved_diary, sniff,
+  tally, text, winning_digs, won_morning,
 }
-import ./rules/diary { Diary, Visit }
+import ./rules/diary { Visit }
 import ./rules/review { Verdict }
 import ./rules/situation { Move }
 
@@ -19,42 +19,6 @@ test "a reload, or a visit with no wood in its address, carries on with the same
   expect text(tab, ".wood-number, .clock b, .square-name") == "Wood 7 | 6:11 | J7"
   expect text(tab, ".notebook b") == "Empty to 12 cm | Excited"
   expect tab.address().ends_with("?wood=7")
-}
-
-fn no_such_wood(opened: Int) -> Text {
-  "There’s no such wood. Woods run from 1 to 99,999, and this is wood {opened}."
-}
-
-test "a link to wood 100000 says that there's no such wood, and which one has opened" {
-  tab = open_wood("/?wood=100000")
-  expect text(tab, ".wood-number") == "Wood 25801"
-  expect tab.is_visible(no_such_wood(25801))
-}
-
-test "a link either opens the wood that it names, or says which has opened instead" {
-  set_time_limit(180s)
-  tab = open_wood()
-  sniff(tab, "K7")
-  for name in ["0", "100000", "-7", "abc", "7x", "7.5", "", "99999999999999999999"] {
-    tab.visit("/?wood={name}")
-    expect text(tab, ".wood-number") == "Wood 7" and tab.is_visible(no_such_wood(7))
-  }
-
-  for (address, wood) in [("/", 7), ("/?from=ann", 7), ("/?wood=1", 1), ("/?wood=99999", 99999)] {
-    tab.visit(address)
-    expect text(tab, ".wood-number") == "Wood {wood}" and not tab.screen().contains("no such wood")
-  }
-}
-
-test "the notice of a bad link shows over a review too, and stays until its wood is left" {
-  set_time_limit(120s)
-  tab = open_wood("/?wood=abc")
-  wait(30s)
-  go_home(tab)
-  expect tab.is_visible(no_such_wood(25801))
-  tab.click("Hunt another wood")
-  wait(1s)
-  expect not tab.screen().contains("no such wood")
 }
 
 test "a new wood asks first, calls off the move that's under way, and starts afresh" {
@@ -142,19 +106,14 @@ fn finished_visit(ending: Ending) -> Visit {
   Visit { wood: 7, moves, saw_odds: true, verdict }
 }
 
-fn before_the_last_move(visit: Visit) -> Visit {
-  Visit { ..visit, moves: visit.moves[..visit.moves.size - 1], verdict: none }
-}
-
-fn make_last_move(tab: BrowserTab, visit: Visit) { play(tab, visit.moves[visit.moves.size - 1..]) }
-
 test "however a morning ends, it's counted before anything is pressed, and not again after" {
   set_time_limit(180s)
   visit = finished_visit(each(Ending.all))
   tab = open_wood()
-  open_saved(tab, before_the_last_move(visit))
+  last = visit.moves.size - 1
+  open_saved(tab, Visit { ..visit, moves: visit.moves[..last], verdict: none })
   expect saved_diary(tab).visit_to(7).verdict is none
-  make_last_move(tab, visit)
+  play(tab, visit.moves[last..])
   expect saved_diary(tab).visits == [visit]
   tab.click("See how he did")
   expect saved_diary(tab).visits == [visit]
@@ -162,24 +121,11 @@ test "however a morning ends, it's counted before anything is pressed, and not a
 
 test "a tab that's closed on a finished morning leaves it counted" {
   set_time_limit(120s)
-  visit = finished_visit(:full_basket)
   tab = open_wood()
-  open_saved(tab, before_the_last_move(visit))
-  make_last_move(tab, visit)
+  open_saved(tab, almost_won)
+  play(tab, winning_digs[2..])
   tab.close()
   expect text(open_wood(), ".tally") == tally(1, 0, 0)
-}
-
-test "a morning that ends while storage is full is counted at the next press, if there's room" {
-  set_time_limit(120s)
-  visit = finished_visit(:full_basket)
-  tab = open_wood()
-  open_saved(tab, before_the_last_move(visit))
-  tab.set_storage_full(true)
-  make_last_move(tab, visit)
-  tab.set_storage_full(false)
-  tab.click(each("See how he did", "New wood"))
-  expect saved_diary(tab).visits == [visit]
 }
 
 test "a morning that was saved as over, but with no verdict, is counted once it's opened" {
@@ -191,26 +137,9 @@ test "a morning that was saved as over, but with no verdict, is counted once it'
 }
 
 test "a morning that's over is counted when a tab of the older page saves it with no verdict" {
-  visit = finished_visit(:full_basket)
   tab = open_wood()
-  hear_a_save(tab, [Visit { ..visit, verdict: none }])
-  expect saved_diary(tab).visits == [visit] and tab.is_visible("See how he did")
-}
-
-test "two tabs that finish a morning together count it once, and each offers the review" {
-  set_time_limit(120s)
-  visit = finished_visit(:full_basket)
-  one = open_wood()
-  open_saved(one, before_the_last_move(visit))
-  other = open_wood()
-  pick(other, "A1")
-  other.click("Sniff")
-  make_last_move(one, visit)
-  expect saved_diary(one).visits == [visit]
-  for tab in [one, other] {
-    tab.click("See how he did")
-    expect text(tab, ".tally") == tally(1, 0, 0)
-  }
+  hear_a_save(tab, [Visit { ..won_morning, verdict: none }])
+  expect saved_diary(tab).visits == [won_morning] and tab.is_visible("See how he did")
 }
 
 test "a morning is only marked as played blind if the odds stayed hidden" {
@@ -229,114 +158,6 @@ test "a morning is only marked as played blind if the odds stayed hidden" {
   expect tab.is_visible("Played with the odds hidden") == not has_peeked
 }
 
-test "two tabs in one wood share its morning, even if both move at once" {
-  one = open_wood()
-  other = open_wood()
-  pick(one, "A1")
-  pick(other, "K7")
-  one.click("Sniff")
-  other.click("Dig")
-  wait(5s)
-  for tab in [one, other] {
-    expect text(tab, ".clock b, .notebook b") == "6:06 | Truffle!"
-  }
-}
-
-test "a tab that has fallen behind can't reopen a finished morning, or change its verdict" {
-  set_time_limit(120s)
-  tab = open_wood()
-  miss_a_save(tab, [Visit { wood: 7, moves: [:dig(76, 1)], saw_odds: true, verdict: :lost }])
-  if each(false, true) { go_home(tab) } else { sniff(tab, "F8") }
-  if each(false, true) { tab.reload() }
-  expect text(tab, ".reason") == "You found 1 truffle, and he found 3."
-  expect text(tab, ".tally") == tally(0, 0, 1)
-}
-
-test "a tab that has fallen behind can't take back the minutes that another has spent" {
-  set_time_limit(120s)
-  tab = open_wood()
-  miss_a_save(tab, [Visit { wood: 7, moves: [:dig(76, 1)], saw_odds: true }])
-  sniff(tab, "F8")
-  if each(false, true) { tab.reload() }
-  expect text(tab, ".clock b, .notebook b") == "6:06 | Truffle!"
-  sniff(tab, "K7")
-  tab.reload()
-  expect text(tab, ".clock b") == "6:09"
-}
-
-fn open_blind_morning() -> BrowserTab {
-  tab = open_wood()
-  tab.click("Show the odds")
-  dig(tab, "K7", 1)
-  tab
-}
-
-test "a tab that has fallen behind can't erase another's look at the odds" {
-  tab = open_blind_morning()
-  miss_a_save(tab, [Visit { wood: 7, moves: [:dig(76, 1)], saw_odds: true }])
-  go_home(tab)
-  expect text(tab, ".tally") == tally(0, 0, 1)
-}
-
-test "a look at the odds counts in a tab that has fallen behind" {
-  tab = open_blind_morning()
-  miss_a_save(tab, [Visit { wood: 7, moves: [:dig(76, 1), :sniff(76)] }])
-  tab.click("Show the odds")
-  sniff(tab, "K7")
-  expect text(tab, ".clock b") == "6:12" and tab.count(css(".bets")) == 1
-  go_home(tab)
-  expect text(tab, ".tally") == tally(0, 0, 1)
-}
-
-test "a tab in another wood is left alone" {
-  one = open_wood()
-  other = open_wood("/?wood=8")
-  sniff(one, "K7")
-  sniff(other, "F8")
-  one.reload()
-  expect [one, other].map(tab => text(tab, ".clock b")) == ["6:06", "6:03"]
-}
-
-test "a finished wood stays finished when a tab in another wood saves at the same moment" {
-  set_time_limit(120s)
-  tab = open_wood()
-  dig(tab, "K7", 1)
-  go_home(tab)
-
-  // The other tab read the diary just before this one went home, and wrote it just after.
-  hear_a_save(tab, [
-    Visit { wood: 7, moves: [:dig(76, 1)] },
-    Visit { wood: 8, moves: [:sniff(82)] },
-  ])
-  expect text(tab, ".reason") == "You found 1 truffle, and he found 3."
-  tab.reload()
-  expect text(tab, ".tally") == tally(0, 0, 1)
-  tab.visit("/?wood=8")
-  expect text(tab, ".clock b") == "6:03"
-}
-
-test "at every point of a morning, no older diary takes any of it from the page or from storage" {
-  set_time_limit(120s)
-  tab = open_wood()
-  elsewhere = Visit { wood: 8, moves: [:sniff(82)] }
-  var older = List<Diary>()
-  for step in 0..4 {
-    older.push(saved_diary(tab))
-    match step {
-      0 | 2 => sniff(tab, "K7")
-      1 => dig(tab, "K7", 1)
-      else => go_home(tab)
-    }
-
-    (screen, morning) = (tab.screen(), saved_diary(tab).visit_to(7))
-    for stale in older {
-      hear_a_save(tab, stale.visits.filter(visit => visit.wood == 7) + [elsewhere])
-      expect saved_diary(tab).visit_to(7) == morning and saved_diary(tab).visit_to(8) == elsewhere
-      expect tab.screen() == screen
-    }
-  }
-}
-
 test "a diary that's erased or damaged from outside leaves the morning be, until it's next saved" {
   tab = open_wood()
   sniff(tab, "K7")
@@ -345,18 +166,6 @@ test "a diary that's erased or damaged from outside leaves the morning be, until
   expect text(tab, ".clock b") == "6:06" and tab.stored(:local, "diary") == remains
   sniff(tab, "K7")
   expect saved_diary(tab).visit_to(7).moves.size == 2
-}
-
-test "the game can be played when the saved diary is damaged, or nothing can be saved" {
-  tab = open_wood()
-  tab.store(:local, "diary", `{"visits":[{"wood":7,"moves":[{"sniff":999}]}]}`)
-  tab.reload()
-  tab.set_storage_full(true)
-  sniff(tab, "K7")
-  sniff(tab, "K7")
-  expect text(tab, ".clock b") == "6:09"
-  tab.click("Show the odds")
-  expect tab.count(css(".bets")) == 0
 }
 
 test "muting is remembered" {

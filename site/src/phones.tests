@@ -1,6 +1,6 @@
-// Page tests of a phone that's on its side.
+// Page tests of a phone, upright and on its side.
 import test_tabs { BrowserTab, becomes_true, css, wait }
-import ./player { open_on_phone, open_saved, text, winning_digs }
+import ./player { go_home, open_on_phone, open_saved, tallies, tally, text, winning_digs }
 import ./rules/diary { Visit }
 import ./rules/situation { Move }
 
@@ -20,6 +20,50 @@ fn expect_in_view(tab: BrowserTab, width: Int, height: Int, targets: [Text]) {
 fn expect_ready_to_hunt(tab: BrowserTab, width: Int, height: Int) {
   expect_in_view(tab, width, height, [css("h1"), css(".map"), css(".clock"), "Sniff", "Dig"])
   expect tab.bounding_box(css(".map")).width >= 320.0
+}
+
+test "upright, a phone's map still has the screen's width" {
+  tab = open_on_phone(360, 640)
+  expect_ready_to_hunt(tab, 360, 640)
+  expect tab.bounding_box(css(".map")).width == 352.0
+}
+
+test "on a phone, the map and both moves fit on the screen, and a tap only aims" {
+  tab = open_on_phone(360, 640)
+  button = tab.bounding_box("Dig")
+  expect button.y + button.height <= 640.0 and not tab.overflows_horizontally(css("html"))
+
+  tab.finger_down(css(".map"), 25.0, 25.0)
+  tab.finger_up()
+  wait(2s)
+  expect text(tab, ".clock b, .square-name") == "6:00 | A1"
+  go_home(tab)
+  expect not tab.overflows_horizontally(css("html"))
+}
+
+test "on a phone, a tap chooses a pig, and a dig's length stays on the screen all morning" {
+  tab = open_on_phone(360, 640)
+  card = tab.bounding_box("Duchess")
+  expect card.y + card.height <= 640.0 and card.height >= 44.0
+  tab.tap("Duchess")
+  tab.tap("Sniff")
+  wait(2s)
+  expect text(tab, ".clock b, .taken b") == "6:05 | Duchess"
+  slider = tab.bounding_box("Minutes of digging")
+  expect slider.y + slider.height <= 640.0 and not tab.overflows_horizontally(css("html"))
+}
+
+test "on a phone, the button shows without scrolling, and leaves the sound and the odds as set" {
+  set_time_limit(120s)
+  tab = open_on_phone(360, 640, address: "/?wood=4242")
+  for label in ["Mute", "Show the odds", "Head home", "Go home"] { tab.tap(label) }
+  button = tab.bounding_box("Clear the tally")
+  expect button.y >= 0.0 and button.y + button.height <= 640.0 and button.height >= 44.0
+  expect not tab.overflows_horizontally(css("html"))
+  for label in ["Clear the tally", "Clear it"] { tab.tap(label) }
+  expect tallies(tab) == [tally(0, 0, 0)]
+  tab.tap("Hunt another wood")
+  expect tab.is_visible("Unmute") and not tab.is_checked("Show the odds")
 }
 
 test "on its side, a phone shows the map, the clock and both moves, before and after a dig" {
@@ -42,12 +86,6 @@ test "the map and the clock stay in view while the panel is scrolled" {
   tab.scroll_by(css(".report"), 0.0, 1000.0)
   expect becomes_true(10s, () => tab.bounding_box(css(".soils")).y < 340.0)
   expect_in_view(tab, 844, 390, [css(".map"), css(".clock"), css(".soils")])
-}
-
-test "upright, a phone's map still has the screen's width" {
-  tab = open_on_phone(360, 640)
-  expect_ready_to_hunt(tab, 360, 640)
-  expect tab.bounding_box(css(".map")).width == 352.0
 }
 
 // The shortest of these are what's left of a screen below the browser's own bars.

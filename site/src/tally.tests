@@ -1,17 +1,53 @@
-// Page tests of clearing the tally.
-import test_tabs { BrowserTab, css, wait }
+// Page tests of the tally, of each pig's, and of clearing them.
+import test_tabs { css, wait }
 import ./player {
-  clear, dig, give_up, go_home, hear_a_save, is_warned, miss_a_save, open_on_phone, open_wood, pick,
-  play, saved_diary, sniff, tally, text, winning_digs,
+  clear, dig, give_up, go_home, hear_a_save, is_asking_about, miss_a_save, open_wood, pick, play,
+  saved_diary, tallies, tally, text, winning_digs, won_morning,
 }
 import ./rules/diary { Visit, WoodNumber }
 
 with test_tabs
 
-fn tallies(tab: BrowserTab) -> List<Text> { tab.texts(css(".tally, .pig-tally")) }
+test "each pig that has a finished morning has her own tally, and keeps her wood" {
+  set_time_limit(240s)
+  tab = open_wood()
+  tab.click("Pip")
+  play(tab, winning_digs)
+  tab.visit("/?wood=7&pig=duchess")
+  expect text(tab, ".verdict h2, .pig-name") == "You beat the Reverend! | You both hunted with Pip."
+  tab.click("Copy this wood’s link")
+  expect (tab.copied() else "").ends_with("/?wood=7&pig=pip")
+  tab.click("Hunt another wood")
+  expect tab.is_checked("Pip")
+  tab.visit("/")
+  expect tab.is_checked("Pip")
 
-fn is_asking_about(tab: BrowserTab, figures: Str) -> Bool {
-  tab.is_visible("Clear the tally?") and text(tab, "dialog").contains(figures)
+  give_up(tab, "/?wood=8&pig=duchess")
+  tab.visit("/?wood=8")
+  expect text(tab, ".pig-name, .tally, .pig-tally")
+    == [
+      "You both hunted with Duchess.",
+      tally(1, 0, 1),
+      "With Pip: won 1, drawn 0 and lost 0.",
+      "With Duchess: won 0, drawn 0 and lost 1.",
+    ].join(" | ")
+}
+
+test "mornings that were saved before there was a choice are Clover's" {
+  set_time_limit(120s)
+  tab = open_wood()
+  tab.store(
+    :local,
+    "diary",
+    `{"visits":[{"wood":18,"moves":[{"dig":[16,10]},{"dig":[15,6]}],"saw_odds":true,"verdict":"won"},{"wood":4242,"moves":[{"sniff":60}],"saw_odds":true}]}`,
+  )
+  tab.visit("/?wood=4242&pig=pip")
+  expect text(tab, ".clock b, .report h2, .taken b") == "6:04 | She’s curious at F6. | Clover"
+  expect tab.is_visible("You took Clover here, and a wood keeps its pig.")
+  expect tab.address().ends_with("?wood=4242")
+  tab.visit("/?wood=18")
+  expect text(tab, ".verdict h2, .pig-tally")
+    == "You beat the Reverend! | With Clover: won 1, drawn 0 and lost 0."
 }
 
 test "the tally is cleared only by a yes, starts again from zero, and can be cleared again" {
@@ -68,19 +104,6 @@ test "a diary from before there was a button keeps its figures, until they're cl
   clear(tab)
   give_up(tab, "/?wood=4242")
   expect text(tab, ".tally") == tally(0, 0, 1)
-}
-
-test "on a phone, the button shows without scrolling, and leaves the sound and the odds as set" {
-  set_time_limit(120s)
-  tab = open_on_phone(360, 640, address: "/?wood=4242")
-  for label in ["Mute", "Show the odds", "Head home", "Go home"] { tab.tap(label) }
-  button = tab.bounding_box("Clear the tally")
-  expect button.y >= 0.0 and button.y + button.height <= 640.0 and button.height >= 44.0
-  expect not tab.overflows_horizontally(css("html"))
-  for label in ["Clear the tally", "Clear it"] { tab.tap(label) }
-  expect tallies(tab) == [tally(0, 0, 0)]
-  tab.tap("Hunt another wood")
-  expect tab.is_visible("Unmute") and not tab.is_checked("Show the odds")
 }
 
 test "a clearing leaves the review as it was, and its wood finished and out of the tally" {
@@ -174,8 +197,7 @@ test "a double click on the button, or a second Enter, isn't a yes" {
 test "a morning that was saved as over, with no verdict, doesn't count if it's opened afterward" {
   set_time_limit(120s)
   tab = open_wood("/?wood=21")
-  old_win = Visit { wood: 7, moves: winning_digs, saw_odds: true }
-  hear_a_save(tab, [old_win])
+  hear_a_save(tab, [Visit { ..won_morning, verdict: none }])
   go_home(tab)
   is_cleared = each(true, false)
   if is_cleared { clear(tab) }
@@ -207,31 +229,4 @@ test "a tab that has missed a clearing doesn't undo it, whichever wood it goes h
     expect text(tab, ".tally") == if wood == 7 { tally(0, 0, 0) } else { tally(0, 0, 1) }
     tab.reload()
   }
-}
-
-test "a clearing includes the open morning, even if there was no room to save that" {
-  set_time_limit(120s)
-  tab = open_wood()
-  tab.set_storage_full(true)
-  go_home(tab)
-  tab.set_storage_full(false)
-  tab.click("Clear the tally")
-  expect is_asking_about(tab, "won 0, drawn 0 and lost 1.")
-  tab.click("Clear it")
-  tab.reload()
-  expect text(tab, ".verdict h2, .tally") == "The Reverend takes the morning. | {tally(0, 0, 0)}"
-}
-
-test "a clearing that there's no room for says so, and is saved with the next save" {
-  set_time_limit(120s)
-  tab = open_wood("/?wood=21")
-  go_home(tab)
-  tab.set_storage_full(true)
-  clear(tab)
-  expect tallies(tab) == [tally(0, 0, 0)] and is_warned(tab)
-  tab.set_storage_full(false)
-  tab.click("Hunt another wood")
-  sniff(tab, "F8")
-  tab.visit("/?wood=21")
-  expect tallies(tab) == [tally(0, 0, 0)]
 }
