@@ -54,6 +54,22 @@ test "heading home asks first, and calls off a move that's under way" {
   expect text(tab, ".reason") == "You found 0 truffles, and he found 3."
 }
 
+test "a morning that ends behind the question about heading home is won all the same" {
+  set_time_limit(120s)
+  tab = open_wood()
+  play(tab, winning_digs[..2])
+  pick(tab, "C2")
+  tab.type("Minutes of digging", "1")
+  tab.click("Dig")
+  tab.click("Head home")
+  wait(4s)
+  expect tab.is_visible("Head home now?")
+  tab.click("Go home")
+  expect text(tab, ".verdict h2, .tally") == "You beat the Reverend! | {tally(1, 0, 0)}"
+  expect text(tab, ".reason")
+    == "You each found 3 truffles. You had yours by 6:26, and he had his by 7:42."
+}
+
 test "the replay shows both mornings at any minute, and can be played and paused" {
   tab = open_wood()
   dig(tab, "K7", 1)
@@ -82,6 +98,18 @@ test "the replay starts both mornings from dawn, and runs until the longer one e
   tab.click("Replay")
   wait(25s)
   expect text(tab, ".transport time") == "7:42" and tab.is_visible("Replay")
+}
+
+test "moving the slider stops the replay at that minute" {
+  tab = open_wood()
+  go_home(tab)
+  tab.click("Replay")
+  wait(1s)
+  expect text(tab, ".transport button") == "Pause"
+  tab.type("Time of the morning", "45")
+  expect text(tab, ".transport button") == "Replay"
+  wait(2s)
+  expect text(tab, ".transport time") == "6:45"
 }
 
 test "a truffle that was missed is only shown afterward" {
@@ -126,6 +154,22 @@ test "the figures and the tables add up the morning" {
   expect tab.attribute(css(".opinions tr:first-child meter"), "value") == "{ratings[0]}"
   average = F64(ratings.sum()) / 6.0
   expect text(tab, ".instinct .figure") == "{average.round().to_fixed(0)} out of 100"
+}
+
+test "the moves sort by his rating, either way, and each keeps its result" {
+  set_time_limit(120s)
+  tab = open_wood()
+  sniff(tab, "K7")
+  dig(tab, "J7", 5)
+  dig(tab, "K7", 3)
+  go_home(tab)
+  expect column(tab, 1) == "6:00 | 6:06 | 6:14" and column(tab, 5) == "54 | 86 | 62"
+  tab.click("His rating")
+  expect column(tab, 1) == "6:00 | 6:14 | 6:06"
+  expect column(tab, 3) == "Excited | Truffle! | Empty to 30 cm"
+  tab.click("His rating")
+  expect column(tab, 1) == "6:06 | 6:14 | 6:00"
+  expect column(tab, 3) == "Empty to 30 cm | Truffle! | Excited"
 }
 
 fn rivals_moves(wood: WoodNumber, pig: Pig = :clover) -> List<Move> {

@@ -70,6 +70,39 @@ test "a dismissed warning comes back when a morning ends with no room, and not b
   expect is_warned(tab)
 }
 
+test "a pig that there was no room to save is forgotten when her wood is opened again" {
+  set_time_limit(120s)
+  tab = open_wood("/?wood=7&pig=pip")
+  with_no_room(tab, () => dig(tab, "K7", 1))
+  expect is_warned(tab)
+  tab.click("OK")
+  expect not is_warned(tab)
+  tab.visit("/?wood=7&pig=duchess")
+  expect text(tab, ".clock b") == "6:00" and tab.count(css(".basket .full")) == 0
+  expect tab.is_checked("Duchess") and not tab.screen().contains("You took")
+}
+
+test "kept mornings are saved by the next move, and not by hunting another wood" {
+  set_time_limit(120s)
+  tab = open_wood("/?wood=21")
+  with_no_room(tab, () => {
+    go_home(tab)
+    tab.click("OK")
+    tab.click("Hunt another wood")
+    expect not is_warned(tab)
+    go_home(tab)
+  })
+
+  expect is_warned(tab) and mornings_in_tally(tab) == 2
+  figures = text(tab, ".tally")
+  tab.click("Hunt another wood")
+  expect is_warned(tab) and tab.stored(:local, "diary") is none
+  sniff(tab, "F8")
+  expect not is_warned(tab)
+  tab.visit("/?wood=21")
+  expect text(tab, ".verdict h2, .tally") == "It’s a dead heat. | {figures}"
+}
+
 test "where two tabs played a wood differently, the stored morning stands" {
   set_time_limit(120s)
   one = open_wood()

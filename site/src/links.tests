@@ -106,6 +106,17 @@ test "with an empty diary, a link gives the pig that it names, or else Clover" {
   expect saved_diary(tab).visits.is_empty()
 }
 
+test "the address drops a number's leading zeros and any other part, but a pig's name is exact" {
+  tab = open_wood("/?wood=007")
+  expect text(tab, ".wood-number") == "Wood 7"
+    and query(tab) == "wood=7"
+    and notices(tab).is_empty()
+  tab.visit("/?wood=7&pig=Pip")
+  expect tab.is_visible(no_such_pig) and tab.is_checked("Clover")
+  tab.visit("/?wood=7&pig=pip&from=ann")
+  expect tab.is_checked("Pip") and query(tab) == "wood=7&pig=pip" and notices(tab).is_empty()
+}
+
 test "a morning that has begun keeps its pig, and says so if the link meant another" {
   set_time_limit(180s)
   tab = open_wood("/?wood=7&pig=pip")

@@ -1,6 +1,8 @@
 // Page tests of a phone, upright and on its side.
 import test_tabs { BrowserTab, becomes_true, css, wait }
-import ./player { go_home, open_on_phone, open_saved, tallies, tally, text, winning_digs }
+import ./player {
+  go_home, open_on_phone, open_saved, open_wood, tallies, tally, text, winning_digs,
+}
 import ./rules/diary { Visit }
 import ./rules/situation { Move }
 
@@ -126,5 +128,32 @@ test "on any phone's side, all that's needed next is in view, however the mornin
   for (width, height) in screens {
     tab.resize(width, height)
     expect not tab.overflows_horizontally(css("html"))
+  }
+}
+
+// Says where Sniff is from the map, and then where Dig is from Sniff.
+fn arrangement(tab: BrowserTab) -> List<Text> {
+  (map, sniff, dig) =
+    (tab.bounding_box(css(".map")), tab.bounding_box("Sniff"), tab.bounding_box("Dig"))
+  [(map, sniff), (sniff, dig)].map(((first, second)) => {
+    if second.x >= first.x + first.width { return "right" }
+    if second.y >= first.y + first.height { "below" } else { "elsewhere" }
+  })
+}
+
+test "the sideways layout is for any window from 560 to 1000 wide, and up to 500 high" {
+  tab = open_wood()
+  windows: List<(Int, Int, F64, List<Text>)> = [
+    (1000, 500, 612.0, ["right", "right"]),
+    (560, 360, 320.0, ["right", "right"]),
+    (1001, 500, 605.0, ["right", "below"]),
+    (1000, 501, 604.0, ["right", "below"]),
+    (559, 360, 551.0, ["below", "right"]),
+  ]
+
+  for (width, height, map_width, expected) in windows {
+    tab.resize(width, height)
+    expect tab.bounding_box(css(".map")).width.round() == map_width
+    expect arrangement(tab) == expected
   }
 }

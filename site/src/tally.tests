@@ -1,8 +1,8 @@
 // Page tests of the tally, of each pig's, and of clearing them.
 import test_tabs { css, wait }
 import ./player {
-  clear, dig, give_up, go_home, hear_a_save, is_asking_about, miss_a_save, open_wood, pick, play,
-  saved_diary, tallies, tally, text, winning_digs, won_morning,
+  clear, dig, give_up, go_home, hear_a_save, is_asking_about, is_warned, miss_a_save, new_tab,
+  open_wood, pick, play, saved_diary, tallies, tally, text, winning_digs, won_morning,
 }
 import ./rules/diary { Visit, WoodNumber }
 
@@ -216,6 +216,18 @@ test "a cleared wood that's hunted again after the diary was lost is counted" {
   tab.store(:local, "diary", each(none, some("scribble")))
   give_up(tab, "/?wood=7")
   expect text(tab, ".tally") == tally(0, 0, 1)
+}
+
+test "a damaged slate brings the old figures back without a word, and they can be cleared again" {
+  set_time_limit(120s)
+  tab = give_up(new_tab(), "/?wood=21")
+  clear(tab)
+  tab.store(:local, "slate", "scribble")
+  tab.reload()
+  expect text(tab, ".tally") == tally(0, 1, 0) and not is_warned(tab)
+  clear(tab)
+  tab.reload()
+  expect text(tab, ".tally") == tally(0, 0, 0)
 }
 
 test "a tab that has missed a clearing doesn't undo it, whichever wood it goes home from" {
