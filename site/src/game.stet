@@ -8,6 +8,7 @@ import ./rules/grid
 import ./rules/pig { Pig }
 import ./rules/review { Record, Review }
 import ./rules/situation { Move }
+import ./rules/tally { Tally }
 import ./saves
 import ./settings
 import ./sound
@@ -18,7 +19,7 @@ const walking_pace = 250ms
 const working_time = 650ms
 
 live past = saves.ledger.diary
-pub live tally = saves.ledger.slate.tally(@past)
+pub live tally = Tally.of(@past, saves.ledger.slate)
 live other_tabs = storage.watch("diary", on.outside_change: follow_other_tab())
 
 var visit = @past.visit_to(

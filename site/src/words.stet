@@ -1,11 +1,12 @@
 // How the page puts times, chances and moves into words.
-import ./rules/diary { Diary, WoodNumber, wood_count }
+import ./rules/diary { WoodNumber, wood_count }
 import ./rules/grid
 import ./rules/hunt { Turn }
 import ./rules/pig { Pig, Reaction }
 import ./rules/review { Score, Verdict }
 import ./rules/situation { Move, Refusal, Situation }
 import ./rules/soil
+import ./rules/tally { Tally }
 
 const first_hour = 6
 
@@ -97,7 +98,7 @@ pub const no_room = "Your changes couldn't be saved on this device."
 
 pub fn pig_taken(pig: Pig) -> Text { "You took {pig.label} here, and a wood keeps its pig." }
 
-pub fn figures(tally: Diary) -> Text {
+pub fn figures(tally: Tally) -> Text {
   "won {tally.count(:won)}, drawn {tally.count(:drawn)} and lost {tally.count(:lost)}"
 }
 

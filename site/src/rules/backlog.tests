@@ -1,9 +1,11 @@
+import ./tally { Tally }
+
 const won = Visit { wood: 7, moves: [:dig(76, 1)], verdict: :won }
 const lost = Visit { wood: 8, verdict: :lost }
 
 fn holding(visits: [Visit]) -> Ledger { Ledger { diary: Diary { visits } } }
 
-fn counted(ledger: Ledger) -> List<Visit> { ledger.slate.tally(ledger.diary).visits }
+fn counted(ledger: Ledger) -> List<Visit> { Tally.of(ledger.diary, ledger.slate).visits }
 
 fn keeping(visit: Visit, occasion: Occasion, stored: Ledger = Ledger {}) -> Backlog {
   var backlog = Backlog()

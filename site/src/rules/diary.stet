@@ -114,27 +114,3 @@ pub fn Diary.unfinished_wood(self) -> WoodNumber? {
   last = try @visits.last()
   if last.verdict is none { last.wood } else { none }
 }
-
-pub fn Diary.count(self, verdict: Verdict) -> Int {
-  @visits.count(visit => visit.verdict == verdict)
-}
-
-pub fn Diary.count_with(self, pig: Pig, verdict: Verdict) -> Int {
-  @visits.count(visit => visit.pig == pig and visit.verdict == verdict)
-}
-
-// Each morning in the tally is counted for just one pig.
-pub proof fn the_pigs_share_out_the_tally(diary: Diary, verdict: Verdict) {
-  claim diary.count(verdict)
-    == diary.count_with(:clover, verdict)
-      + diary.count_with(:pip, verdict)
-      + diary.count_with(:duchess, verdict)
-}
-
-pub fn Diary.pigs_in_tally(self) -> List<Pig> {
-  claim every pig: Pig {
-    result.has(pig) == any visit in @visits { visit.pig == pig and visit.verdict is not none }
-  }
-
-  Pig.all.filter(pig => @visits.any(visit => visit.pig == pig and visit.verdict is not none))
-}

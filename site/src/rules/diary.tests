@@ -1,5 +1,7 @@
 import ./grid { at }
 import ./review { Record }
+import ./slate { Slate }
+import ./tally { Tally }
 
 test "each wood is counted once, and only an unfinished one is resumed" {
   var diary = Diary {}
@@ -8,7 +10,7 @@ test "each wood is counted once, and only an unfinished one is resumed" {
   expect diary.unfinished_wood() == 9 and diary.visit_to(9).moves == [:sniff(3)]
   expect diary.write(Visit { wood: 9, moves: [:sniff(3)], verdict: :lost })
   expect not diary.write(Visit { wood: 4, verdict: :won })
-  expect Verdict.all.map(verdict => diary.count(verdict)) == [1, 0, 1]
+  expect Verdict.all.map(verdict => Tally.of(diary, Slate()).count(verdict)) == [1, 0, 1]
   expect diary.unfinished_wood() is none
 }
 
@@ -20,21 +22,6 @@ test "the first save settles a wood's pig, even with no moves" {
   expect not diary.write(Visit { wood: 7, verdict: :lost })
   expect diary.visit_to(7, :duchess) == Visit { wood: 7, pig: :pip }
   expect diary.write(Visit { wood: 7, pig: :pip, moves: [:sniff(3)] })
-}
-
-test "a pig is in the tally once she has a finished morning" {
-  diary = Diary {
-    visits: [
-      Visit { wood: 1, pig: :duchess, verdict: :lost },
-      Visit { wood: 2, pig: :pip, moves: [:sniff(3)] },
-      Visit { wood: 3, verdict: :won },
-      Visit { wood: 4, pig: :duchess, verdict: :lost },
-    ],
-  }
-
-  expect diary.pigs_in_tally() == [:clover, :duchess]
-  expect Pig.all.map(pig => Verdict.all.map(verdict => diary.count_with(pig, verdict)))
-    == [[1, 0, 0], [0, 0, 0], [0, 0, 2]]
 }
 
 test "a morning that's saved and opened again is the same morning" (

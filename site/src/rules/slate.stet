@@ -2,7 +2,6 @@
 // diary, so a finished wood stays finished.
 import json { Json }
 import ./diary { Diary, WoodNumber }
-import ./review { Verdict }
 
 // The woods whose mornings had ended when the tally was last cleared.
 pub type Slate { cleared: Set<WoodNumber> = Set() }
@@ -75,26 +74,4 @@ pub fn Slate.note_old_ending(edit self, wood: WoodNumber) {
   }
 
   if not @cleared.is_empty() { @cleared.add(wood) }
-}
-
-// The part of the diary that the tally counts.
-pub fn Slate.tally(self, diary: Diary) -> Diary {
-  Diary { visits: diary.visits.filter(visit => not @leaves_out(visit.wood)) }
-}
-
-pub proof fn an_uncleared_tally_has_every_morning(diary: Diary) {
-  claim Slate().tally(diary).visits == diary.visits
-}
-
-pub proof fn a_clearing_leaves_nothing(diary: Diary, verdict: Verdict) {
-  claim Slate.clearing(diary).tally(diary).count(verdict) == 0
-  claim Slate.clearing(diary).tally(diary).pigs_in_tally().is_empty()
-}
-
-// Whatever the diary has come to hold, its tally has just the mornings that had no verdict then.
-pub proof fn the_tally_counts_what_has_ended_since(then: Diary, now: Diary, verdict: Verdict) {
-  claim Slate.clearing(then).tally(now).count(verdict) == now.visits.count(
-    visit => visit.verdict == verdict
-      and every earlier in then.visits { earlier.wood != visit.wood or earlier.verdict is none }
-  )
 }

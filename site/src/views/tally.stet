@@ -5,8 +5,15 @@ import ../words
 
 pub view Tally(was_blind: Bool) {
   var is_asking = false
-  live pigs = game.tally.pigs_in_tally()
+  live pigs = game.tally.pigs()
   live figures = words.figures(game.tally)
+
+  // A tab that was frozen may have missed mornings, which a clearing would take too. So it catches
+  // up before it gives the figures.
+  fn start_asking() {
+    game.follow_other_tab()
+    @is_asking = true
+  }
 
   // The question gives the figures that would go, so it starts again if another tab changes them.
   task ask_to_clear {
@@ -37,23 +44,12 @@ pub view Tally(was_blind: Bool) {
       "So far you’ve {@figures}."
     </span>
     if not @pigs.is_empty() {
-      <button
-        class="link"
-        on.click={
-          game.follow_other_tab()
-          @is_asking = true
-        }
-      >
-        "Clear the tally"
-      </button>
+      <button class="link" on.click={start_asking()}>"Clear the tally"</button>
     }
   </p>
   <p class="pig-tallies">
     for pig in @pigs {
-      <span class="pig-tally">
-        "With {pig.label}: won {game.tally.count_with(pig, :won)}, "
-        "drawn {game.tally.count_with(pig, :drawn)} and lost {game.tally.count_with(pig, :lost)}."
-      </span>
+      <span class="pig-tally">"With {pig.label}: {words.figures(game.tally.with_pig(pig))}."</span>
     }
   </p>
 }
