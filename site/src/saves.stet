@@ -48,13 +48,19 @@ pub fn clear_tally() {
 
 fn save_backlog() {
   due = @ledger
+  hunted_again = @stored.slate.woods_not_on(due.slate)
+  newly_cleared = due.slate.woods_not_on(@stored.slate)
+
   @diary_writer.set(due.diary)
   @diary_reader.read_again()
   is_diary_saved = not @diary_writer.has_failed
 
-  // A wood that's been hunted again comes off the slate first, since that needs no room.
-  if is_diary_saved { save_slate(@stored.slate.shared_with(due.slate)) }
-  save_slate(@stored.slate.joined_with(due.slate))
+  // A cleared wood that's been hunted again counts once its new morning is stored. That's saved by
+  // itself, since a shorter slate always fits.
+  if is_diary_saved { save_slate(@stored.slate.minus(hunted_again)) }
+
+  // A clearing may fit where the diary didn't, or the other way round.
+  save_slate(@stored.slate.plus(newly_cleared))
   if is_diary_saved { @backlog = Backlog.left_over(due.slate, @stored.slate) }
 }
 

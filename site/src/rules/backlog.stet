@@ -27,7 +27,7 @@ pub fn Backlog.added_to(self, stored: Ledger) -> Ledger {
   claim stored.gains_only(@mornings, result.diary)
   claim every kept in @mornings { kept.is_honored(stored, result) }
 
-  var diary = stored.diary, slate = stored.slate.joined_with(@clearing)
+  var diary = stored.diary, slate = stored.slate.plus(@clearing.woods())
   for at, kept in @mornings {
     invariant stored.stands_in(diary) and stored.loses_only(@clearing, slate)
     invariant stored.gains_only(@mornings[..at], diary)
@@ -39,18 +39,32 @@ pub fn Backlog.added_to(self, stored: Ledger) -> Ledger {
       diary.find(@mornings[later].visit.wood) == stored.diary.find(@mornings[later].visit.wood)
     }
 
-    wood = kept.visit.wood
-    if not diary.write(kept.visit) { continue }
-    match kept.occasion {
-      :ordinary => {}
-      :ending => slate.note_ending(wood)
-      :old_ending => slate.note_old_ending(wood)
-    }
-
-    if kept.is_cleared { slate.leave_out(wood) }
+    if diary.write(kept.visit) { slate = kept.settle_on(slate) }
   }
 
   Ledger { diary, slate }
+}
+
+// Puts this morning's wood on the slate or takes it off, once the diary has taken the morning.
+fn Kept.settle_on(self, take slate: Slate) -> Slate {
+  spec was_cleared = any wood: WoodNumber { (old slate).leaves_out(wood) }
+  claim every wood: WoodNumber {
+    wood == @visit.wood or result.leaves_out(wood) == (old slate).leaves_out(wood)
+  }
+
+  claim result.leaves_out(@visit.wood)
+    == (@is_cleared or match @occasion {
+      :ordinary => (old slate).leaves_out(@visit.wood)
+      :ending => false
+      :old_ending => was_cleared
+    })
+
+  // An old ending came before any clearing, so it only counts if there has been none.
+  is_left_out = @is_cleared or (@occasion == :old_ending and slate != Slate())
+  if is_left_out { return slate.plus([@visit.wood]) }
+
+  // A cleared wood can be hunted again if the diary was lost, and then its new morning counts.
+  if @occasion == :ending { slate.minus([@visit.wood]) } else { slate }
 }
 
 // Returns false if the diary doesn't take the visit, and then keeps only its look at the odds.
@@ -98,12 +112,19 @@ pub fn Backlog.clear_tally(edit self, stored: Ledger) {
 
 // A wood can be hunted again if the diary was lost, and the clearing mustn't take its new morning.
 pub fn Backlog.forget_lost_mornings(edit self, stored: Ledger) {
-  @clearing = @clearing.within(stored.diary)
+  claim every wood: WoodNumber {
+    @clearing.leaves_out(wood)
+      == ((old @clearing).leaves_out(wood) and Slate.clearing(stored.diary).leaves_out(wood))
+  }
+
+  ended = stored.diary.ended_woods()
+  lost = @clearing.woods().filter(wood => not ended.has(wood))
+  @clearing = @clearing.minus(lost)
 }
 
 // What's left of a backlog once its diary is stored, which is nothing if its slate is too.
 pub fn Backlog.left_over(due: Slate, stored: Slate) -> Backlog {
-  Backlog { clearing: due.without(stored) }
+  Backlog { clearing: Slate().plus(due.woods_not_on(stored)) }
 }
 
 spec fn Ledger.has_ended(self, wood: WoodNumber) -> Bool {

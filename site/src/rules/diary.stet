@@ -114,3 +114,16 @@ pub fn Diary.unfinished_wood(self) -> WoodNumber? {
   last = try @visits.last()
   if last.verdict is none { last.wood } else { none }
 }
+
+pub fn Diary.ended_woods(self) -> Set<WoodNumber> {
+  claim every wood: WoodNumber {
+    result.has(wood) == any visit in @visits { visit.wood == wood and visit.verdict is not none }
+  }
+
+  var ended = Set<WoodNumber>()
+  for visit in @visits {
+    if visit.verdict is not none { ended.add(visit.wood) }
+  }
+
+  ended
+}
