@@ -127,10 +127,9 @@ task say_which_pig_was_taken {
   await warn(words.pig_taken(@pig))
 }
 
-// Once it's dismissed, this comes back for an ending or a clearing, but not for every move.
 task warn_of_no_room {
   run while saves.is_behind or settings.is_behind
-  restart on saves.milestones
+  restart on saves.reasons_to_warn_again
 
   await warn(words.no_room)
 }
