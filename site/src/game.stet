@@ -1,7 +1,7 @@
 // The morning that's being played, which is saved after every move.
-import router
 import storage
-import widgets/toasts
+import ./address
+import ./notices
 import ./rules/backlog { Occasion }
 import ./rules/diary { Visit, WoodNumber, wood_count }
 import ./rules/grid
@@ -12,7 +12,6 @@ import ./rules/tally { Tally }
 import ./saves
 import ./settings
 import ./sound
-import ./words
 
 // How long the page takes to show a minute's walk, and a sniff or a dig.
 const walking_pace = 250ms
@@ -23,27 +22,14 @@ pub live tally = Tally.of(@past, saves.ledger.slate)
 live other_tabs = storage.watch("diary", on.outside_change: follow_other_tab())
 
 var visit = @past.visit_to(
-  wood_in_address() else @past.unfinished_wood() else unvisited_wood(),
-  pig_meant_by_link() else @past.visits.last()?.pig else :clover,
+  address.link.wood else @past.unfinished_wood() else unvisited_wood(),
+  address.link.pig else @past.visits.last()?.pig else :clover,
 )
 
 var hunt = @visit.replay()
 
 // The pig is fixed by the wood's first save, and stays so even if the diary is then erased.
 pub var is_pig_fixed = @past.find(@visit.wood) is not none
-
-// The wood that opened in place of one that doesn't exist, if the address named such a one.
-var stand_in: WoodNumber? = if is_link_bad() { @visit.wood } else { none }
-
-// The wood that opened, if the address named a pig that doesn't exist.
-var wood_of_unknown_pig: WoodNumber? = if is_pig_unknown() { @visit.wood } else { none }
-
-// The wood whose own pig took the place of the one that a link or this tab had meant.
-var wood_of_other_pig: WoodNumber? = if pig_meant_by_link() is some(meant) and meant != @visit.pig {
-  @visit.wood
-} else {
-  none
-}
 
 // The move that the pig is busy with.
 pub var doing: Move? = none
@@ -69,22 +55,6 @@ tested claim @is_over == (@verdict is not none)
 tested claim @now.pig == @visit.pig
 tested claim @is_pig_fixed or (@doing is none and @record.turns.is_empty() and not @is_over)
 
-fn wood_in_address() -> WoodNumber? { WoodNumber.of(try router.query("wood")?.to_int()) }
-
-fn is_link_bad() -> Bool {
-  router.query("wood") is not none and wood_in_address() is none
-}
-
-fn pig_in_address() -> Pig? { Pig.from_name(try router.query("pig")) }
-
-fn is_pig_unknown() -> Bool { router.query("pig") is not none and pig_in_address() is none }
-
-// A wood with no pig means Clover, as it did before there was a choice.
-fn pig_meant_by_link() -> Pig? {
-  if pig_in_address() is some(named) { return named }
-  if wood_in_address() is none { none } else { :clover }
-}
-
 fn unvisited_wood() -> WoodNumber {
   loop {
     number = 1 + Random.below(wood_count)
@@ -92,46 +62,12 @@ fn unvisited_wood() -> WoodNumber {
   }
 }
 
-// The address names the wood and the pig, so that a friend can be sent on the same hunt.
-task show_wood_in_address {
+task explain_the_link { notices.explain(address.link, @visit) }
+
+task keep_the_address {
   restart on @wood_number, @pig
 
-  if @pig == :clover {
-    router.replace("?wood={@wood_number}")
-  } else {
-    router.replace("?wood={@wood_number}&pig={@pig.name}")
-  }
-}
-
-// A toast that has a button goes when its task stops, so none outlasts the wood that it's about.
-fn warn(text: Str) {
-  _ = await toasts.show_with_button(text, "OK", kind: :warning, duration: 0s)
-}
-
-task warn_of_a_bad_link {
-  run while @stand_in == @wood_number
-
-  await warn(words.no_such_wood(@wood_number))
-}
-
-task warn_of_an_unknown_pig {
-  run while @wood_of_unknown_pig == @wood_number
-
-  await warn(words.no_such_pig)
-}
-
-task say_which_pig_was_taken {
-  run while @wood_of_other_pig == @wood_number
-  restart on @pig
-
-  await warn(words.pig_taken(@pig))
-}
-
-task warn_of_no_room {
-  run while saves.is_behind or settings.is_behind
-  restart on saves.reasons_to_warn_again
-
-  await warn(words.no_room)
+  address.show(@wood_number, @pig)
 }
 
 // A morning counts as played by instinct unless the odds were on show at some point after its first
@@ -189,6 +125,7 @@ pub fn go_home() {
 // Both ways on from a finished morning save it again, in case storage was full when it ended.
 pub fn go_to_new_wood() {
   if @is_over and not @shows_review { save() }
+  notices.leave_wood()
   open(Visit { wood: unvisited_wood(), pig: @pig })
 }
 
@@ -216,7 +153,7 @@ pub fn follow_other_tab() {
 fn catch_up() {
   theirs = @past.find(@visit.wood) else return
   @is_pig_fixed = true
-  if theirs.pig != @pig { @wood_of_other_pig = theirs.wood }
+  if theirs.pig != @pig { notices.say_pig_was_taken(theirs.pig) }
   if theirs != @visit { open(theirs) }
 }
 

@@ -151,6 +151,20 @@ test "the notices about a pig stay until their wood is left" {
   expect notices(tab).is_empty()
 }
 
+test "dismissing one notice leaves the others, and a pig that's overruled again is named once" {
+  set_time_limit(120s)
+  tab = open_wood("/?wood=7&pig=pip")
+  sniff(tab, "F8")
+  tab.visit("/?wood=7&pig=rex")
+  hear_a_save(tab, [Visit { wood: 7, pig: :duchess, saw_odds: true }])
+  wait(1s)
+  expect notices(tab) == ["no such pig", "took Duchess"]
+  tab.press("f8")
+  tab.press("enter")
+  wait(1s)
+  expect notices(tab) == ["no such pig"]
+}
+
 test "a first move that's called off on the way has still fixed the pig" {
   set_time_limit(120s)
   tab = open_wood("/?wood=7&pig=pip")
