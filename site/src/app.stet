@@ -21,7 +21,7 @@ with Speaker = BrowserSpeaker {}
 with Scribe = CanvasScribe {}
 
 // A sound tells what a move found, so it's only played once the diary has taken the move.
-claim before Speaker.play(_) { game.save returned true }
+claim before Speaker.play(_) { game.save_move returned true }
 
 // The tally is only cleared by a yes to its own question.
 claim before game.clear_tally() { dialog.confirm(title: "Clear the tally?") returned true }
@@ -30,7 +30,7 @@ claim never uses Slate.clearing except [game.clear_tally]
 view Page() {
   <main class="dark" on.keydown={commands.press(event)}>
     <Masthead/>
-    if game.debrief is some(review) and game.verdict is some(verdict) {
+    if game.shows_review and game.review is some(review) and game.verdict is some(verdict) {
       <Debrief key={game.wood_number} review={review} verdict={verdict}/>
     } else {
       <Hunting key={game.wood_number}/>

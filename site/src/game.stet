@@ -28,16 +28,18 @@ var visit = @past.visit_to(
 
 var hunt = @visit.replay()
 
+// This wood's morning as the diary has it, which another tab may have taken further.
+live saved_visit = @past.find(@wood_number)
+
 // The pig is fixed by the wood's first save, and stays so even if the diary is then erased.
-pub var is_pig_fixed = @past.find(@visit.wood) is not none
+pub var is_pig_fixed = false
 
 // The move that the pig is busy with.
 pub var doing: Move? = none
 
 // There's a review once the morning is over, but it isn't shown until the player has gone home.
-live review = Review.of(@hunt)
-var shows_review = @hunt.has_gone_home
-pub live debrief = if @shows_review { @review } else { none }
+pub live review = Review.of(@hunt)
+pub var shows_review = @hunt.has_gone_home
 
 pub live wood_number = @visit.wood
 pub live pig = @visit.pig
@@ -46,6 +48,7 @@ pub live verdict = @visit.verdict
 pub live record = Record.of(@hunt)
 pub live now = @record.end
 pub live is_over = @hunt.is_over()
+live needs_verdict = @is_over and @verdict is none
 pub live is_under_way = not @record.turns.is_empty() and not @is_over
 
 // A page can be closed at any moment, so a morning has its verdict from the moment that it's over.
@@ -70,6 +73,12 @@ task keep_the_address {
   address.show(@wood_number, @pig)
 }
 
+task fix_the_pig {
+  run while @saved_visit is not none
+
+  @is_pig_fixed = true
+}
+
 // A morning counts as played by instinct unless the odds were on show at some point after its first
 // move.
 task note_a_look_at_the_odds {
@@ -83,9 +92,7 @@ task note_a_look_at_the_odds {
 task count_an_old_morning {
   restart on @visit
 
-  if not @is_over or @verdict is not none { return }
-  @visit.verdict = @review?.verdict()
-  _ = write_in_diary(:old_ending)
+  if @needs_verdict { save(ending: :old_ending) }
 }
 
 pub fn choose_pig(chosen: Pig) {
@@ -101,12 +108,17 @@ pub action make(move: Move) {
   @doing = move
 
   // The pig is saved as she sets off, so that a reload or another tab can't swap her on the way.
-  if not @is_pig_fixed and not write_in_diary(:ordinary) { return }
+  if not @is_pig_fixed and not save() { return }
   await sleep(walking_pace * grid.walk_minutes(@now.pig_at, move.square()) + working_time)
   @doing = none
   outcome = @hunt.play(move) else return
+  if save_move(move) { sound.play(outcome) }
+}
+
+// Returns false if the move was dropped. The claim about sounds in app.stet names this.
+pub fn save_move(move: Move) -> Bool {
   @visit.moves.push(move)
-  if save() { sound.play(outcome) }
+  save()
 }
 
 fn call_off_move() {
@@ -122,10 +134,12 @@ pub fn go_home() {
   save()
 }
 
-// Both ways on from a finished morning save it again, in case storage was full when it ended.
 pub fn go_to_new_wood() {
+  // Storage may have been full as the morning ended, so one that's left without its review is saved
+  // again. Leaving from the review, by "Hunt another wood" or "New wood", saves nothing.
   if @is_over and not @shows_review { save() }
   notices.leave_wood()
+  @is_pig_fixed = false
   open(Visit { wood: unvisited_wood(), pig: @pig })
 }
 
@@ -141,25 +155,18 @@ pub fn clear_tally() {
 pub fn follow_other_tab() {
   saves.read_again()
   if not saves.has_stored_diary { return }
-  is_ahead = if @past.find(@visit.wood) is some(theirs) {
-    @visit.adds_to(theirs)
-  } else {
-    @is_pig_fixed
-  }
-
+  is_ahead = if @saved_visit is some(theirs) { @visit.adds_to(theirs) } else { @is_pig_fixed }
   if is_ahead { save() } else { catch_up() }
 }
 
 fn catch_up() {
-  theirs = @past.find(@visit.wood) else return
-  @is_pig_fixed = true
+  theirs = @saved_visit else return
   if theirs.pig != @pig { notices.say_pig_was_taken(theirs.pig) }
   if theirs != @visit { open(theirs) }
 }
 
 fn open(take visit: Visit) {
   call_off_move()
-  @is_pig_fixed = @past.find(visit.wood) is not none
   @hunt = visit.replay()
   @visit = visit
 
@@ -167,20 +174,17 @@ fn open(take visit: Visit) {
   @shows_review = @hunt.has_gone_home and (@shows_review or @now.has_a_move())
 }
 
-// Returns false if this tab's morning was dropped. It's public for the claim in app.stet, which is
-// also why a move that has only begun doesn't call it.
-pub fn save() -> ignorable Bool {
-  // A verdict is saved with the move that ends the morning, and is never given again.
-  is_ending = @is_over and @verdict is none
-  if is_ending { @visit.verdict = @review?.verdict() }
-  write_in_diary(if is_ending { :ending } else { :ordinary })
-}
-
-// A tab that was frozen may not have heard what another did in this wood, so it goes by what the
-// diary has afterward.
-fn write_in_diary(occasion: Occasion) -> Bool {
+// Returns false if this tab's morning was dropped. `ending` is the occasion of this save if it's
+// the one that gives the verdict.
+fn save(ending: Occasion = :ending) -> ignorable Bool {
+  // A verdict is saved as the morning ends, and is never given again.
+  occasion = if @needs_verdict { ending } else { Occasion.ordinary }
+  if @needs_verdict { @visit.verdict = @review?.verdict() }
   is_taken = saves.write(@visit, occasion)
   settings.save()
+
+  // A tab that was frozen may not have heard what another did in this wood, so it goes by what the
+  // diary has now.
   catch_up()
   is_taken
 }
