@@ -28,9 +28,16 @@ pub fn percent(chance: F64) -> Text {
 pub fn sum_of_chances(sum: F64) -> Text {
   claim if sum > 0.0 { result != "0.0" }
 
-  rounded = sum.to_fixed(1)
-  if sum > 0.0 and rounded == "0.0" { "<0.1" } else { rounded }
+  if would_round_to_zero(sum) { "<0.1" } else { sum.to_fixed(1) }
 }
+
+pub fn sum_in_a_sentence(sum: F64) -> Text {
+  claim if sum > 0.0 { result != "0.0" }
+
+  if would_round_to_zero(sum) { "less than 0.1" } else { sum.to_fixed(1) }
+}
+
+fn would_round_to_zero(sum: F64) -> Bool { sum > 0.0 and sum.to_fixed(1) == "0.0" }
 
 // How often she's wrong depends on the scent, so this goes from her best to her worst.
 pub fn error_range(pig: Pig) -> Text {

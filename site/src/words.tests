@@ -9,6 +9,8 @@ expect [0.0, 0.000001, 0.0099, 0.014, 0.456, 0.996, 1.0].map(percent)
 expect [0.0, 0.000001, 0.049, 0.05, 0.14, 3.79].map(sum_of_chances)
   == ["0.0", "<0.1", "<0.1", "0.1", "0.1", "3.8"]
 
+expect [0.0, 0.049, 0.05, 3.79].map(sum_in_a_sentence) == ["0.0", "less than 0.1", "0.1", "3.8"]
+
 test "a verdict says what settled it" {
   none_found = Score { truffles: 0, last_find: 0 }
   (early, late) = (Score { truffles: 1, last_find: 9 }, Score { truffles: 1, last_find: 70 })

@@ -26,6 +26,17 @@ pub fn square_under(point: Point) -> Square? {
   grid.square_at(x, y)
 }
 
+// Gives a canvas's pen, with its origin at a point in pixels, and `scale` pixels to a unit.
+pub fn pen_for(
+  canvas: HTMLCanvasElement,
+  scale: F64 = 1.0,
+  origin: Point = Point { x: 0.0, y: 0.0 },
+) -> Pen {
+  pen = canvas.get_context("2d") else panic("this browser has no 2D canvas")
+  pen.set_transform(scale, 0, 0, scale, origin.x, origin.y)
+  pen
+}
+
 // Paints with the origin moved to a point, and then puts the pen back as it was.
 pub fn at(pen: Pen, origin: Point, paint: fn()) {
   pen.save()

@@ -8,7 +8,7 @@ import ./notebook { OutcomeLabel }
 
 pub view Figures(review: Review) {
   live chances = review.player.sum_of_chances()
-  live chances_in_words = words.sum_of_chances(@chances).replace("<", "less than ")
+  live chances_in_words = words.sum_in_a_sentence(@chances)
   live found = review.player.end.found.size
   live missed = review.slip_count(:missed_scent)
   live false_alarms = review.slip_count(:false_alarm)
@@ -90,7 +90,8 @@ pub view Comparison(review: Review) {
   </section>
 }
 
-data MoveRow { number: Int, time: Text, move: Text, result: Text, advice: Text, rating: Int }
+// The "Result" column is drawn from the move with this number, and ends with the note of any slip.
+data MoveRow { number: Int, time: Text, move: Text, slip_note: Text, advice: Text, rating: Int }
 MoveRow is fields.Fields
 
 fn move_row(number: Int, opinion: Opinion, truffles: Layout) -> MoveRow {
@@ -99,7 +100,7 @@ fn move_row(number: Int, opinion: Opinion, truffles: Layout) -> MoveRow {
     number,
     time: words.clock_time(turn.before.minute),
     move: words.move_with_odds(turn.before, turn.move),
-    result: match review.slip_in(turn, truffles) {
+    slip_note: match review.slip_in(turn, truffles) {
       some(:missed_scent) => "(she missed a scent)"
       some(:false_alarm) => "(a false alarm)"
       none => ""
@@ -125,7 +126,7 @@ pub view Opinions(review: Review) {
   live columns = [
     data_table.column("time", "Time"),
     data_table.column("move", "Your move", sortable: false),
-    data_table.column("result", "Result", sortable: false),
+    data_table.column("result", "Result", has_data: false),
     data_table.column("advice", "In your boots, he’d", sortable: false),
     data_table.column("rating", "His rating", numeric: true),
   ]
@@ -143,7 +144,7 @@ pub view Opinions(review: Review) {
             if review.opinions.get(row.number) is some(opinion) {
               <OutcomeLabel turn={opinion.turn}/>
             }
-            " {row.result}"
+            " {row.slip_note}"
           </span>
           "rating" => <span class="rating">
             <meter aria-hidden="true" max="100" value={row.rating}></meter>"{row.rating}"

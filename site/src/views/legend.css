@@ -2,7 +2,6 @@
 p { margin: 0; color: var(--muted-foreground) }
 ul { display: grid; grid-auto-flow: column; grid-auto-columns: 1fr; margin: 0 0 6px; padding: 0; list-style: none }
 li { display: flex; align-items: center; gap: 4px; margin: 0; line-height: 1.15 }
-canvas { width: 38px; height: 38px; flex: none }
 small { display: block; color: var(--gold); white-space: nowrap }
 
 /* On a phone's side, the panel is too narrow for words beside the pictures. */

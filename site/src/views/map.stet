@@ -2,7 +2,7 @@
 import browser
 import ../paint/ground
 import ../paint/motion { Motion }
-import ../paint/pen { Pen, Point, map_height, map_width, square_under }
+import ../paint/pen { Pen, Point, map_height, map_width, pen_for, square_under }
 import ../paint/scene { Scene }
 import ../rules/grid { Square }
 import ../rules/wood { Wood }
@@ -23,9 +23,7 @@ fn fit(canvas: HTMLCanvasElement, pixels: Int) -> Pen {
     canvas.height = height
   }
 
-  pen = canvas.get_context("2d") else panic("this browser has no 2D canvas")
-  pen.set_transform(scale, 0, 0, scale, 0, 0)
-  pen
+  pen_for(canvas, scale: scale)
 }
 
 pub fn square_at(event: PointerEvent) -> Square? {

@@ -6,7 +6,7 @@ import ../paint/animal
 import ../paint/pen { Pen }
 import ../rules/pig { Pig }
 import ../words
-import ./legend { Sample }
+import ./thumbnail { Thumbnail }
 
 pub view Sty() {
   <div class="sty">
@@ -28,7 +28,7 @@ view Choice() {
           on.change={game.choose_pig(pig)}
         />
         <span class="name">
-          <span class="portrait"><Sample on.ready={paint_portrait(value, pig)}/></span>
+          <span class="portrait"><Thumbnail on.ready={paint_portrait(value, pig)}/></span>
           <b>{pig.label}</b>
         </span>
         <small id="about-{pig.name}">
@@ -42,7 +42,7 @@ view Choice() {
 
 view Taken(pig: Pig) {
   <div class="taken">
-    <Sample on.ready={paint_portrait(value, pig)}/>
+    <Thumbnail on.ready={paint_portrait(value, pig)}/>
     <p>
       <span>"You’re hunting with " <b>{pig.label}</b> ", {pig.nature}."</span>
       <small>

@@ -1,0 +1,1 @@
+canvas { width: 38px; height: 38px; flex: none }
