@@ -1,10 +1,14 @@
 @import "stet/look";
+@import "./phones.css";
 
 @palette { color: #f0c05a; gray: warm }
 
 :root {
   --font-heading: "Iowan Old Style", "Palatino Linotype", Palatino, Georgia, "Liberation Serif", serif;
   --radius: 10px;
+
+  /* These are map_width and map_height in src/paint/pen.stet. */
+  --map-shape: 940 / 700;
 }
 
 /* The page is always a dark wood, whatever the device prefers. */
@@ -26,25 +30,23 @@ html, body { background: #16211a }
 
 /* The page is as wide as lets the whole map fit the window's height, with the panel beside it. */
 main {
-  max-width: calc(max(620px, (100dvh - 130px) * 940 / 700) + 396px);
+  --panel-width: 340px;
+  --panel-gap: 16px;
+  --page-margin: 20px;
+
+  /* The masthead and the clock take 96px above the map, and the rest is left clear below it. */
+  --height-around-map: 130px;
+  --map-width: max(620px, (100dvh - var(--height-around-map)) * var(--map-shape));
+
+  max-width: calc(var(--map-width) + var(--panel-gap) + var(--panel-width) + 2 * var(--page-margin));
   margin: 0 auto;
-  padding: 0 20px 16px;
+  padding: 0 var(--page-margin) 16px;
 }
 
 @media (max-width: 600px) {
   main { padding-inline: 4px }
 }
 
-/* A phone on its side gives the map and its clock the whole height, and has the rest beside them. */
-@media (min-width: 560px) and (max-width: 1000px) and (max-height: 500px) {
-  main:has(.hunting) {
-    display: grid;
-    grid-template: auto 1fr / max(320px, min((100dvh - 44px) * 940 / 700, 100vw - 296px)) minmax(0, 1fr);
-    column-gap: 4px;
-    padding: 0 4px;
-  }
-}
-
 h1, h2, h3 { font-family: var(--font-heading); letter-spacing: 0 }
 
-.map { display: block; width: 100%; aspect-ratio: 940 / 700 }
+.map { display: block; width: 100%; aspect-ratio: var(--map-shape) }

@@ -29,18 +29,3 @@ kbd { border: 1px solid rgb(0 0 0 / 0.3); background: none; color: inherit; box-
 .ending h2 { margin: 0; font-size: 1.3rem; color: var(--gold) }
 .ending p { margin: 0 0 6px }
 .ending button { justify-content: center }
-
-@media (max-width: 820px) {
-  .controls { grid-template-columns: 1fr 1fr; padding: 10px }
-  header { grid-column: 1 / -1 }
-}
-
-/* On a phone's side, the next move comes first, where nothing can push it off the screen. */
-@media (min-width: 560px) and (max-width: 1000px) and (max-height: 500px) {
-  .controls, .ending { order: -1 }
-  .controls { grid-template-columns: 1fr 1fr; gap: 8px; padding: 8px }
-  header { grid-column: 1 / -1 }
-  .choice { min-width: 0 }
-  .choice button { gap: 4px; padding-inline: 8px; font-size: 0.95rem }
-  .choice :global(svg), kbd { display: none }
-}

@@ -3,8 +3,3 @@ p { margin: 0; color: var(--muted-foreground) }
 ul { display: grid; grid-auto-flow: column; grid-auto-columns: 1fr; margin: 0 0 6px; padding: 0; list-style: none }
 li { display: flex; align-items: center; gap: 4px; margin: 0; line-height: 1.15 }
 small { display: block; color: var(--gold); white-space: nowrap }
-
-/* On a phone's side, the panel is too narrow for words beside the pictures. */
-@media (min-width: 560px) and (max-width: 1000px) and (max-height: 500px) {
-  li { flex-direction: column; gap: 0; text-align: center }
-}

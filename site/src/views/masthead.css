@@ -12,13 +12,3 @@ h1 { margin: 0; font-size: 1.75rem; color: var(--gold); white-space: nowrap }
   h1 { flex: 1; font-size: 1.15rem; white-space: normal }
   .wood-number { display: none }
 }
-
-/* On a phone's side, it shares the width with the map. */
-@media (min-width: 560px) and (max-width: 1000px) and (max-height: 500px) {
-  header:has(~ :global(.hunting)) {
-    gap: 0;
-    padding: 4px 0 4px 8px;
-    h1 { flex: 1; font-size: 1rem; line-height: 1.1; white-space: normal }
-    .wood-number { display: none }
-  }
-}

@@ -54,9 +54,3 @@ progress { width: 100%; height: 7px }
   .basket { gap: 2px }
   .basket i { width: 20px; height: 20px }
 }
-
-/* On a phone's side, the map needs the height. */
-@media (min-width: 560px) and (max-width: 1000px) and (max-height: 500px) {
-  .morning { height: 38px; padding-bottom: 0 }
-  .clock b { font-size: 1.3rem }
-}

@@ -10,7 +10,3 @@
 li { display: flex; gap: 10px; margin: 0; padding: 4px 2px; border-top: 1px solid var(--border); font-size: 0.88rem }
 li b { margin-left: auto }
 time { color: var(--muted-foreground); font-variant-numeric: tabular-nums }
-
-@media (max-width: 820px), (max-width: 1000px) and (max-height: 500px) {
-  .notebook { flex: none; max-height: 14rem }
-}

@@ -17,22 +17,3 @@ input { position: absolute; inset: 0; width: 100%; height: 100%; margin: 0; opac
 
 .taken { display: flex; align-items: center; gap: 12px; padding: 0 14px; border-radius: 14px; background: var(--card) }
 .taken p { display: grid; gap: 2px; margin: 0; line-height: 1.25 }
-
-/* A phone has no room to spare below the map, so the cards have only words, and the pig who was
-   taken gets just one line. */
-@media (max-width: 820px), (max-width: 1000px) and (max-height: 500px) {
-  .sty { min-height: 0 }
-  legend { position: absolute; clip-path: inset(50%) }
-  .portrait { display: none }
-  .pig { padding-block: 1px; line-height: 1.15 }
-  .pig small { line-height: 1.1 }
-  .taken { height: 1.75rem; gap: 6px; padding: 0; background: none }
-  .taken small { display: none }
-}
-
-/* On a phone's side, the cards are narrower still. */
-@media (min-width: 560px) and (max-width: 1000px) and (max-height: 500px) {
-  fieldset { gap: 3px }
-  .pig { padding-inline: 3px 0 }
-  .pig small { font-size: 0.75rem }
-}
