@@ -1,8 +1,23 @@
 // Page tests of a morning's hunt: aiming, the moves, and what they show.
 import test_tabs { becomes_true, css, wait }
-import ./player { color, dig, open_wood, pick, sniff, text }
+import ./player { color, dig, open_wood, pick, play, sniff, text, winning_digs }
 
 with test_tabs
+
+test "the README's first morning goes as it says" {
+  set_time_limit(120s)
+  tab = open_wood()
+  sniff(tab, "K7")
+  expect text(tab, ".report h2") == "She’s excited at K7!" and tab.is_visible("J7 24%")
+  tab.type("Minutes of digging", "1")
+  tab.click("Dig")
+  wait(2s)
+  expect text(tab, ".report h2") == "A truffle at K7!"
+  play(tab, winning_digs[1..])
+  tab.click("See how he did")
+  expect text(tab, ".verdict h2, .reason")
+    == "You beat the Reverend! | You each found 3 truffles. You had yours by 6:29, and he had his by 7:42."
+}
 
 test "picking a square shows its soil, its odds and what each move would cost" {
   tab = open_wood()
